@@ -1,6 +1,7 @@
 // The game's rules, written slowly and plainly. This shares only types with the real code.
 import random
 import ./schedule { Task }
+import ./solver { Ranges }
 import ./timeline { Slot }
 
 // Runs the scheduler a tick at a time.
@@ -35,4 +36,36 @@ pub fn random_tasks(
 
   rng.shuffle(edit tasks)
   tasks
+}
+
+// Lists every way to rank the tasks and give them periods and costs.
+pub fn all_answers(ranges: Ranges) -> List<List<Task>> {
+  var answers: List<List<Task>> = [[]]
+  for _ in 0..ranges.task_count {
+    var longer = List<List<Task>>()
+    for answer in answers {
+      for name in 0..ranges.task_count {
+        if answer.any(task => task.name == name) { continue }
+        for period in ranges.min_period..=ranges.max_period {
+          for cost in 1..=ranges.max_cost { longer.push(answer + [Task { name, period, cost }]) }
+        }
+      }
+    }
+
+    answers = longer
+  }
+
+  answers
+}
+
+pub fn fits(clues: [Slot], answer: [Task]) -> Bool {
+  for tick, slot in run(answer) {
+    if clues[tick] != :hidden and clues[tick] != slot { return false }
+  }
+
+  true
+}
+
+pub fn solutions(ranges: Ranges, clues: [Slot]) -> List<List<Task>> {
+  all_answers(ranges).filter(answer => fits(clues, answer))
 }

@@ -29,6 +29,13 @@ pub fn Task.leaves(self, free: Ticks) -> Ticks {
   left
 }
 
+// Returns the ticks at which none of the tasks runs.
+pub fn left_by(tasks: [Task]) -> Ticks {
+  var free = all_ticks
+  for task in tasks { free = task.leaves(free) }
+  free
+}
+
 // Gives every job of a task one more tick, by removing the first free tick of each period.
 //
 // This is `x & (x - 1)` on all of the periods side by side. Setting the last bit of each one stops

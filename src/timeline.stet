@@ -1,5 +1,5 @@
 // What a processor does at each tick, with some of the ticks perhaps hidden.
-import ./schedule { Name, Task, Tick, Ticks, all_ticks, has, max_tasks }
+import ./schedule { Name, Task, Tick, Ticks, all_ticks, has, max_tasks, tick_count }
 
 pub type Slot = hidden | idle | running(Name)
 
@@ -26,6 +26,8 @@ pub fn Timeline.at(self, tick: Tick) -> Slot {
 
   :idle
 }
+
+pub fn Timeline.slots(self) -> List<Slot> { List.filled_by(tick_count, tick => @at(tick)) }
 
 pub fn Timeline.hiding(self, ticks: Ticks) -> Timeline {
   var runs = @runs

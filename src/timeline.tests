@@ -4,10 +4,8 @@ import ./model
 const a = Task { name: 0, period: 8, cost: 4 }
 const b = Task { name: 1, period: 3, cost: 1 }
 
-fn slots(timeline: Timeline) -> List<Slot> { List.filled_by(64, tick => timeline.at(tick)) }
-
 test "a higher task preempts a lower one" {
-  letters = slots(Timeline.of([b, a])).map(slot => match slot {
+  letters = Timeline.of([b, a]).slots().map(slot => match slot {
     :running(name) => "{name}"
     :idle | :hidden => "-"
   })
@@ -18,7 +16,7 @@ test "a higher task preempts a lower one" {
 test "the timeline matches the model's" (seed: u64) {
   var rng = random.new(seed)
   tasks = model.random_tasks(edit rng, each(0..=5), each(12, 64), 5)
-  expect slots(Timeline.of(tasks)) == model.run(tasks)
+  expect Timeline.of(tasks).slots() == model.run(tasks)
 }
 
 test "hiding ticks leaves the others as they were" (ticks: Ticks) {
