@@ -36,6 +36,20 @@ pub fn left_by(tasks: [Task]) -> Ticks {
   free
 }
 
+// Returns false if any work is dropped. A job may still be cut off by the end of the timeline.
+pub fn finishes_every_job(tasks: [Task]) -> Bool {
+  var free = all_ticks
+  for task in tasks {
+    left = task.leaves(free)
+    whole_periods = all_ticks >> (tick_count % task.period)
+    work_done = ((free ^ left) & whole_periods).count_ones()
+    if work_done < tick_count / task.period * task.cost { return false }
+    free = left
+  }
+
+  true
+}
+
 // Gives every job of a task one more tick, by removing the first free tick of each period.
 //
 // This is `x & (x - 1)` on all of the periods side by side. Setting the last bit of each one stops

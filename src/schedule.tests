@@ -30,3 +30,10 @@ test "the masks agree with a task that's run a tick at a time" (free: Ticks, cos
     expect taken(period, cost, free) == expected
   }
 }
+
+test "whether every job finishes depends on the ranks" {
+  quick = Task { name: 0, period: 3, cost: 1 }
+  slow = Task { name: 1, period: 9, cost: 3 }
+  expect finishes_every_job([quick, slow])
+  expect not finishes_every_job([slow, quick])
+}

@@ -1,0 +1,35 @@
+import ./model
+
+test "the clues match the hidden tasks, which are the only solution" (seed: u64, level: Level) {
+  var rng = random.new(seed)
+  tasks = invent_tasks(level.ranges(), edit rng)
+  puzzle = Puzzle.of(tasks, level, edit rng) else return
+  actual = model.run(tasks)
+  for tick, slot in puzzle.board.clues.slots() { expect slot == :hidden or slot == actual[tick] }
+
+  expect puzzle.board.search([], 1000)?.solutions == [tasks]
+}
+
+test "every number gives a puzzle with most of its ticks hidden" (number: u64, level: Level) {
+  expect Puzzle.new(level, number).board.clues.slots().count(slot => slot == :hidden) > 32
+}
+
+test "trying every answer to an easy puzzle finds exactly one" {
+  board = Puzzle.new(:easy, each(1, 2, 3)).board
+  expect model.solutions(board.ranges, board.clues.slots()).size == 1
+}
+
+test "an easy puzzle has no dead ends" (number: u64) {
+  expect Puzzle.new(:easy, number).board.search([], 1000)?.steps == 4
+}
+
+test "tasks that look just like others make no puzzle" {
+  // C gets one tick in four, whatever its cost.
+  tasks = [
+    Task { name: 0, period: 4, cost: 2 },
+    Task { name: 1, period: 4, cost: 1 },
+    Task { name: 2, period: 4, cost: 1 },
+  ]
+  var rng = random.new(1)
+  expect Puzzle.of(tasks, :easy, edit rng) is none
+}
