@@ -29,6 +29,12 @@ pub fn Timeline.at(self, tick: Tick) -> Slot {
 
 pub fn Timeline.slots(self) -> List<Slot> { List.filled_by(tick_count, tick => @at(tick)) }
 
+pub fn Timeline.idle_ticks(self) -> Ticks {
+  var idle = @shown
+  for ticks in @runs { idle &= ~ticks }
+  idle
+}
+
 pub fn Timeline.hiding(self, ticks: Ticks) -> Timeline {
   var runs = @runs
   for name in 0..max_tasks { runs[name] &= ~ticks }

@@ -1,0 +1,72 @@
+// Draws puzzles as plain text that fits in 80 columns.
+import ./schedule { Name, Ticks, tick_count }
+import ./solver { Board, Ranges }
+import ./timeline { Slot, Timeline }
+
+const label_width = 7
+const group_size = 10
+
+pub fn letter(name: Name) -> Char { Char('A' + u8(name)) }
+
+pub fn rules(ranges: Ranges) -> Text {
+  count = ranges.task_count
+  """
+    {count} tasks, A to {letter(count - 1)}, share one processor. Find each one's
+      period, {ranges.min_period} to {ranges.max_period}: it gets a job at tick 0, and another every period
+      cost, 1 to {ranges.max_cost}: each job needs that many ticks of running time
+      rank, 1 to {count}: no two are the same, and 1 is the highest priority
+    At each tick, the highest-priority task with work left runs, even if another is
+    halfway through a job. Work still left when a task's next job comes is dropped.
+    """
+}
+
+// Draws the clues, and then lists them so that nobody has to count columns.
+pub fn clues(board: Board) -> Text {
+  var lines: List<Text> = [ruler(), timeline_row("shown", board.clues), ""]
+  for name in 0..board.ranges.task_count {
+    lines.push("  {letter(name)}  runs at {tick_list(board.clues.runs[name])}")
+  }
+
+  idle = board.clues.idle_ticks()
+  if idle != 0 { lines.push("  -  nothing runs at {tick_list(idle)}") }
+  lines.push("  .  is hidden, and could be any task or none")
+  lines.join("\n")
+}
+
+fn ruler() -> Text {
+  var tens = "tick".pad_end(label_width)
+  for tick in 0..tick_count by group_size { tens.add("{tick}".pad_end(group_size + 1)) }
+  "{tens.trim_end()}\n{row("", tick => Char('0' + u8(tick % group_size)))}"
+}
+
+fn timeline_row(label: Str, timeline: Timeline) -> Text {
+  row(label, tick => symbol(timeline.at(tick)))
+}
+
+fn row(label: Str, cell: fn(schedule.Tick) -> Char) -> Text {
+  var line = label.pad_end(label_width)
+  for tick in 0..tick_count {
+    if tick > 0 and tick % group_size == 0 { line.push(' ') }
+    line.push_char(cell(tick))
+  }
+
+  line.trim_end()
+}
+
+fn symbol(slot: Slot) -> Char {
+  match slot {
+    :hidden => '.'
+    :idle => '-'
+    :running(name) => letter(name)
+  }
+}
+
+// Returns a phrase such as "ticks 3, 17 and 20".
+fn tick_list(ticks: Ticks) -> Text {
+  var numbers = schedule.list_ticks(ticks).map(tick => "{tick}")
+  last = numbers.pop() else panic("there are no ticks to list")
+  if numbers.is_empty() { "tick {last}" } else { "ticks {numbers.join(", ")} and {last}" }
+}
+
+expect tick_list(0b100) == "tick 2"
+expect tick_list(0b1011) == "ticks 0, 1 and 3"
