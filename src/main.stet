@@ -1,7 +1,8 @@
 // guess-tasks [--level LEVEL] [NUMBER]
 import cli
+import io
+import ./game { Game }
 import ./puzzle { Level, Puzzle }
-import ./view
 
 // A number that we pick is short enough to call across a room.
 const max_random_number = 99_999
@@ -17,8 +18,22 @@ Options is cli.Cli { number as "NUMBER", level as "-l --level" }
 fn main() -> u8 {
   options = cli.read<Options>("guess-tasks") catch e { return cli.report(e) }
   number = options.number else u64(1 + Random.below(max_random_number))
-  board = Puzzle.new(options.level, number).board
-  Console.print("Guess the Task Set: {options.level.name} puzzle {number}\n")
-  Console.print("{view.rules(board.ranges)}\n\n{view.clues(board)}")
+  play(options.level, number) catch e { return io.report(1, "guess-tasks: {e}") }
   0
+}
+
+fn play(level: Level, number: u64) {
+  var sitting = Game.new(Puzzle.new(level, number)), input = io.stdin()
+  Console.print("Guess the Task Set: {level.name} puzzle {number}\n\n{sitting.show()}\n")
+
+  // With no keyboard, the output is a sheet that can be printed and passed around.
+  is_interactive = Terminal.is_terminal(:input)
+  if is_interactive { Console.print("{game.help}\n") }
+
+  while not sitting.is_over {
+    if is_interactive { io.write_stdout("> ") }
+    bytes = input.read_line() else break
+    line = bytes.utf8_lossy()
+    if not line.is_blank() { Console.print("{sitting.reply(line)}\n") }
+  }
 }

@@ -31,8 +31,54 @@ fn printed_solutions(output: Str) -> List<List<Task>> {
   model.solutions(Ranges { task_count, min_period, max_period, max_cost }, clues)
 }
 
-test "the puzzle has one solution as it's printed" with scenarios {
-  with_tool(() => { expect printed_solutions(run_command("7").stdout).size == 1 })
+// Plays easy puzzle 7, and returns what's printed after the puzzle.
+fn replies(input: [u8]) -> Text {
+  played = run_command("7", input: input)
+  expect played.exit_code == 0 and played.stderr == ""
+  played.stdout.strip_prefix(run_command("7").stdout) else panic("the puzzle comes first")
+}
+
+test "the puzzle has one solution as it's printed, and that ends the game" with scenarios {
+  with_tool(() => {
+    solutions = printed_solutions(run_command("7").stdout)
+    expect solutions.size == 1
+    typed = solutions[0].map(task => "{Char('A' + u8(task.name))} {task.period} {task.cost}")
+    solved = replies("{typed.join(", ")}\nshow\n")
+    chart = solved.strip_suffix("Solved!\n\n") else panic("the solution was refused")
+    expect replies("Give up\nshow\n") == "Here's the solution.\n\n{chart}"
+  })
+}
+
+test "a mistake in typing doesn't end the game" with scenarios {
+  with_tool(() => {
+    input = concat([[0xff], "\n\nD 4 1\nA 4 1 A 5 1\nB 11 1\nC 4 9\nquit\nshow\n"])
+    expect replies(input).lines().filter(line => line != "") == [
+      "That isn't a command, or a guess like B 7 2, A 10 3. Type help for more.",
+      "The tasks are A to C.",
+      "A can only have one rank.",
+      "B's period has to be from 4 to 10.",
+      "C's cost has to be from 1 to 3.",
+      "Goodbye.",
+    ]
+  })
+}
+
+test "show repeats the puzzle, and help lists the commands" with scenarios {
+  with_tool(() => {
+    expect run_command("7").stdout == "Guess the Task Set: easy puzzle 7\n\n{replies("show")}"
+    expect replies("help").contains("give up")
+  })
+}
+
+test "at a terminal, each line is prompted for and answered at once" with scenarios {
+  with_tool(() => {
+    process = scenarios.start_command("7", has_terminal: true)
+    expect scenarios.becomes_true(1s, () => process.terminal_output().ends_with("> "))
+    process.type_text("A 4 1\n")
+    expect scenarios.becomes_true(1s, () => process.terminal_output().contains("No: tick 6"))
+    process.type_text("quit\n")
+    expect process.wait_for_exit(1s) == 0
+  })
 }
 
 test "a random puzzle can be played again by its number" with scenarios {
@@ -49,5 +95,33 @@ test "a bad command line is refused" with scenarios {
       refusal = run_command(arguments)
       expect refusal.exit_code == 2 and refusal.stdout == "" and refusal.stderr != ""
     }
+  })
+}
+
+test "a wrong guess is drawn, with a pointer to the tick that it contradicts" with scenarios {
+  with_tool(() => {
+    expect replies("B 9 2").trim_end() == """
+      tick   0          10         20         30         40         50         60
+             0123456789 0123456789 0123456789 0123456789 0123456789 0123456789 0123
+      shown  .B....A.AB ....C..... .......... .C.A...... ....-..... .C....BA.. .C.B
+      yours  BB-------B B-------BB -------BB- ------BB-- -----BB--- ----BB---- ---B
+                                                                          ^
+      No: tick 56 shows B running, but your guess has nothing running.
+      """
+    expect replies("B 9 3").ends_with("so far. Now try to add rank 2.\n\n")
+  })
+}
+
+test "the solution has a lane for each task" with scenarios {
+  with_tool(() => {
+    expect replies("give up").trim_end().ends_with("""
+      rank 1 BBB      B BB      BB B      BBB       BBB       BBB       BBB       B
+      rank 2    CCC       CCC       CCC       CCC        CCC        CCC        CCC
+      rank 3       A A        A        A         A          A    A         A
+
+        B  has rank 1, period 9 and cost 3
+        C  has rank 2, period 10 and cost 3
+        A  has rank 3, period 8 and cost 1
+      """)
   })
 }

@@ -32,6 +32,12 @@ pub fn Puzzle.new(level: Level, number: u64) -> Puzzle {
   }
 }
 
+// Works out the hidden tasks from the board, as a player would have to.
+pub fn Puzzle.solve(self) -> List<Task> {
+  findings = @board.search([], Int.max_value()) else panic("a puzzle takes only a few steps")
+  findings.solutions.first() else panic("every puzzle has a solution")
+}
+
 // Hides as many ticks as the level allows, in a random order. Returns none if the tasks can't be
 // told from others with most of the ticks hidden.
 fn Puzzle.of(tasks: [Task], level: Level, edit rng: random.Rng) -> Puzzle? {

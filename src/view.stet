@@ -1,5 +1,5 @@
 // Draws puzzles as plain text that fits in 80 columns.
-import ./schedule { Name, Ticks, tick_count }
+import ./schedule { Name, Task, Tick, Ticks, tick_count }
 import ./solver { Board, Ranges }
 import ./timeline { Slot, Timeline }
 
@@ -33,6 +33,38 @@ pub fn clues(board: Board) -> Text {
   lines.join("\n")
 }
 
+// Draws the schedule that a guess makes, under the clues.
+pub fn comparison(board: Board, tasks: [Task]) -> Text {
+  "{ruler()}\n{timeline_row("shown", board.clues)}\n{timeline_row("yours", Timeline.of(tasks))}"
+}
+
+pub fn pointer(target: Tick) -> Text {
+  row("", tick => if tick == target { '^' } else { ' ' })
+}
+
+// Draws each task in a lane of its own, so that preemptions show up as gaps.
+pub fn solution(board: Board, tasks: [Task]) -> Text {
+  timeline = Timeline.of(tasks)
+  var lines: List<Text> = [ruler(), timeline_row("shown", board.clues)]
+  for place, task in tasks {
+    ticks = timeline.runs[task.name]
+    lines.push(row("rank {place + 1}", tick => if schedule.has(ticks, tick) {
+      letter(task.name)
+    } else {
+      ' '
+    }))
+  }
+
+  lines.push("")
+  for place, task in tasks {
+    lines.push(
+      "  {letter(task.name)}  has rank {place + 1}, period {task.period} and cost {task.cost}"
+    )
+  }
+
+  lines.join("\n")
+}
+
 fn ruler() -> Text {
   var tens = "tick".pad_end(label_width)
   for tick in 0..tick_count by group_size { tens.add("{tick}".pad_end(group_size + 1)) }
@@ -43,7 +75,7 @@ fn timeline_row(label: Str, timeline: Timeline) -> Text {
   row(label, tick => symbol(timeline.at(tick)))
 }
 
-fn row(label: Str, cell: fn(schedule.Tick) -> Char) -> Text {
+fn row(label: Str, cell: fn(Tick) -> Char) -> Text {
   var line = label.pad_end(label_width)
   for tick in 0..tick_count {
     if tick > 0 and tick % group_size == 0 { line.push(' ') }

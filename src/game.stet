@@ -1,0 +1,75 @@
+// A sitting with one puzzle: a reply for each line that the players type.
+import ./guess { Problem }
+import ./puzzle { Puzzle }
+import ./schedule { Task, Tick }
+import ./solver { Board, Ranges }
+import ./timeline { Timeline }
+import ./view { letter }
+
+pub const help = """
+  Type a guess from rank 1 down, as a letter, a period and a cost for each task:
+    B 7 2, A 10 3, C 9 1
+  To check your work so far, list only the top ranks. You can also type
+    show      to see the puzzle again
+    give up   to see the solution
+    quit      to leave without seeing it
+  """
+
+pub type Game { puzzle: Puzzle, pub readonly is_over: Bool = false }
+
+pub fn Game.new(puzzle: Puzzle) -> Game { Game { puzzle } }
+
+pub fn Game.show(self) -> Text {
+  "{view.rules(@puzzle.board.ranges)}\n\n{view.clues(@puzzle.board)}"
+}
+
+pub fn Game.reply(edit self, line: Str) -> Text {
+  command = line.lower_ascii()
+  match command.words().list() {
+    ["help"] | ["?"] => help
+    ["show"] => @show()
+    ["give", "up"] =>
+      @end("Here's the solution.\n\n{view.solution(@puzzle.board, @puzzle.solve())}")
+    ["quit"] => @end("Goodbye.")
+    else => @check(line) catch problem { explain_problem(problem, @puzzle.board.ranges) }
+  }
+}
+
+fn Game.check(edit self, line: Str) -> Text {
+  board = @puzzle.board
+  tasks = guess.parse(line, board.ranges)
+  match guess.judge(board, tasks) {
+    :solved => @end("{view.solution(board, tasks)}\n\nSolved!")
+    :fits_so_far => "{view.comparison(board, tasks)}\nNo visible tick contradicts that so far. Now try to add rank {tasks.size + 1}."
+    :contradicts(tick) => "{view.comparison(board, tasks)}\n{view.pointer(tick)}\n{explain_conflict(board, tasks, tick)}"
+  }
+}
+
+fn Game.end(edit self, take farewell: Text) -> Text {
+  @is_over = true
+  farewell
+}
+
+fn explain_conflict(board: Board, tasks: [Task], tick: Tick) -> Text {
+  shown = runner(board.clues, tick)
+  "No: tick {tick} shows {shown} running, but your guess has {runner(Timeline.of(tasks), tick)} running."
+}
+
+fn runner(timeline: Timeline, tick: Tick) -> Text {
+  match timeline.at(tick) {
+    :running(name) => "{letter(name)}"
+    :idle => "nothing"
+    :hidden => panic("only a visible tick can conflict")
+  }
+}
+
+fn explain_problem(problem: Problem, ranges: Ranges) -> Text {
+  match problem {
+    :unreadable => "That isn't a command, or a guess like B 7 2, A 10 3. Type help for more."
+    :unknown_task => "The tasks are A to {letter(ranges.task_count - 1)}."
+    :repeated(name) => "{letter(name)} can only have one rank."
+    :bad_period(name) =>
+      "{letter(name)}'s period has to be from {ranges.min_period} to {ranges.max_period}."
+    :bad_cost(name) => "{letter(name)}'s cost has to be from 1 to {ranges.max_cost}."
+  }
+}
