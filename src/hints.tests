@@ -1,0 +1,47 @@
+import ./model
+import ./puzzle { Level }
+
+// Lists an answer's facts in the order that hints give them.
+fn facts(tasks: [Task]) -> List<Int> {
+  var listed = List<Int>()
+  for task in tasks { listed.extend([Int(task.name), task.period, task.cost]) }
+  listed
+}
+
+test "every answer that fits a hint's ticks and the earlier hints agrees with it" {
+  easy = Puzzle.new(:easy, each(1, 7))
+  truth = facts(easy.solve())
+  var answers = model.all_answers(easy.board.ranges)
+  for index, fact in truth {
+    hint = find(easy, index / 3, Question.all[index % 3])
+    expect facts([hint.task])[index % 3] == fact
+    cited = easy.board.clues.hiding(~hint.evidence).slots()
+    expect answers.all(answer => facts(answer)[index] == fact or not model.fits(cited, answer))
+    answers.retain(answer => facts(answer)[index] == fact)
+  }
+}
+
+test "a hint cites only visible ticks, and they settle it" (level: Level, number: u64, pick: u8) {
+  chosen = Puzzle.new(level, number)
+  solution = chosen.solve()
+  index = Int(pick) % (3 * solution.size)
+  hint = find(chosen, index / 3, Question.all[index % 3])
+  expect hint.task == solution[index / 3]
+  expect hint.evidence & ~chosen.board.clues.shown == 0
+  if level == :easy { expect not hint.needs_lower_ranks }
+
+  cited = Board { ..chosen.board, clues: chosen.board.clues.hiding(~hint.evidence) }
+  for rival in model.all_answers(Ranges { ..cited.ranges, task_count: 1 }) {
+    for below in solution[index / 3..] {
+      top = solution[..index / 3] + [Task { ..rival[0], name: below.name }]
+      if facts(top)[..index] == facts(solution)[..index]
+          and facts(top)[index] != facts(solution)[index] {
+        expect cited.search(top, level.max_dead_ends)?.solutions.size == 0
+      }
+    }
+  }
+}
+
+test "the last rank's task follows from the others, with no ticks" {
+  expect find(Puzzle.new(:easy, 7), 2, :name).evidence == 0
+}
