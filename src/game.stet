@@ -1,5 +1,6 @@
 // A sitting with one puzzle: a reply for each line that the players type.
 import ./guess { Problem }
+import ./hints { Hint, Question }
 import ./puzzle { Puzzle }
 import ./schedule { Task, Tick }
 import ./solver { Board, Ranges }
@@ -10,12 +11,17 @@ pub const help = """
   Type a guess from rank 1 down, as a letter, a period and a cost for each task:
     B 7 2, A 10 3, C 9 1
   To check your work so far, list only the top ranks. You can also type
+    hint      to learn which ticks to study, and again for what they prove
+    hint 2    to skip to the hints about rank 2
     show      to see the puzzle again
     give up   to see the solution
     quit      to leave without seeing it
   """
 
-pub type Game { puzzle: Puzzle, pub readonly is_over: Bool = false }
+// Each question gets two hints: where to look, and then the answer.
+const hints_per_rank = 2 * Question.all.size
+
+pub type Game { puzzle: Puzzle, next_hint: Size = 0, pub readonly is_over: Bool = false }
 
 pub fn Game.new(puzzle: Puzzle) -> Game { Game { puzzle } }
 
@@ -28,6 +34,8 @@ pub fn Game.reply(edit self, line: Str) -> Text {
   match command.words().list() {
     ["help"] | ["?"] => help
     ["show"] => @show()
+    ["hint"] => @hint()
+    ["hint", rank] => @hint_about(rank)
     ["give", "up"] =>
       @end("Here's the solution.\n\n{view.solution(@puzzle.board, @puzzle.solve())}")
     ["quit"] => @end("Goodbye.")
@@ -45,9 +53,59 @@ fn Game.check(edit self, line: Str) -> Text {
   }
 }
 
+fn Game.hint(edit self) -> Text {
+  place = @next_hint / hints_per_rank
+  if place == @puzzle.board.ranges.task_count { return "That was the last hint. Type your answer!" }
+
+  question = Question.all[@next_hint % hints_per_rank / 2]
+  hint = hints.find(@puzzle, place, question)
+  if @next_hint % 2 == 0 {
+    @next_hint += 1
+
+    // There's nowhere to look for the last rank's task, which is just the one that's left.
+    if hint.evidence != 0 { return where_to_look(hint, place + 1, question) }
+  }
+
+  @next_hint += 1
+  answer(hint.task, place + 1, question)
+}
+
+fn Game.hint_about(edit self, word: Str) -> Text {
+  count = @puzzle.board.ranges.task_count
+  if word.to_int() is some(rank) and 1 <= rank <= count {
+    if @next_hint / hints_per_rank != rank - 1 { @next_hint = (rank - 1) * hints_per_rank }
+    return @hint()
+  }
+
+  "The ranks are 1 to {count}."
+}
+
 fn Game.end(edit self, take farewell: Text) -> Text {
   @is_over = true
   farewell
+}
+
+fn where_to_look(hint: Hint, rank: Int, question: Question) -> Text {
+  subject = match question {
+    :name => "which task has rank {rank}"
+    :period | :cost => "{letter(hint.task.name)}'s {question.name}"
+  }
+
+  var text = "Study {view.tick_list(hint.evidence)}.\nThat's enough to tell {subject}"
+  text.add(if rank > 1 { ", once the ranks above are in place." } else { "." })
+  if hint.needs_lower_ranks {
+    text.add("\nA wrong choice may only fail when you try the ranks below.")
+  }
+
+  text
+}
+
+fn answer(task: Task, rank: Int, question: Question) -> Text {
+  match question {
+    :name => "{letter(task.name)} has rank {rank}."
+    :period => "{letter(task.name)}'s period is {task.period}."
+    :cost => "{letter(task.name)}'s cost is {task.cost}."
+  }
 }
 
 fn explain_conflict(board: Board, tasks: [Task], tick: Tick) -> Text {

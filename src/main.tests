@@ -38,6 +38,10 @@ fn replies(input: [u8]) -> Text {
   played.stdout.strip_prefix(run_command("7").stdout) else panic("the puzzle comes first")
 }
 
+fn reply_lines(input: [u8]) -> List<Text> {
+  replies(input).lines().filter(line => line != "").map(line => "{line}")
+}
+
 test "the puzzle has one solution as it's printed, and that ends the game" with scenarios {
   with_tool(() => {
     solutions = printed_solutions(run_command("7").stdout)
@@ -52,7 +56,7 @@ test "the puzzle has one solution as it's printed, and that ends the game" with 
 test "a mistake in typing doesn't end the game" with scenarios {
   with_tool(() => {
     input = concat([[0xff], "\n\nD 4 1\nA 4 1 A 5 1\nB 11 1\nC 4 9\nquit\nshow\n"])
-    expect replies(input).lines().filter(line => line != "") == [
+    expect reply_lines(input) == [
       "That isn't a command, or a guess like B 7 2, A 10 3. Type help for more.",
       "The tasks are A to C.",
       "A can only have one rank.",
@@ -124,4 +128,31 @@ test "the solution has a lane for each task" with scenarios {
         A  has rank 3, period 8 and cost 1
       """)
   })
+}
+
+test "a hint says where to look, and the next says what's there" with scenarios {
+  with_tool(() => {
+    expect reply_lines("hint\nhint\nhint\nhint 3\nhint 3\nhint\nhint\nhint\nhint\nhint 4\nhint 0")
+      == [
+        "Study ticks 1, 6, 8 and 31.",
+        "That's enough to tell which task has rank 1.",
+        "B has rank 1.",
+        "Study ticks 8 and 9.",
+        "That's enough to tell B's period.",
+        "A has rank 3.",
+        "Study ticks 8 and 44.",
+        "That's enough to tell A's period, once the ranks above are in place.",
+        "A's period is 8.",
+        "Study tick 44.",
+        "That's enough to tell A's cost, once the ranks above are in place.",
+        "A's cost is 1.",
+        "That was the last hint. Type your answer!",
+        "The ranks are 1 to 3.",
+        "The ranks are 1 to 3.",
+      ]
+  })
+}
+
+test "hints that were skipped can be gone back to" with scenarios {
+  with_tool(() => { expect replies("hint 3\nhint 1").ends_with(replies("hint")) })
 }

@@ -94,7 +94,7 @@ fn symbol(slot: Slot) -> Char {
 }
 
 // Returns a phrase such as "ticks 3, 17 and 20".
-fn tick_list(ticks: Ticks) -> Text {
+pub fn tick_list(ticks: Ticks) -> Text {
   var numbers = schedule.list_ticks(ticks).map(tick => "{tick}")
   last = numbers.pop() else panic("there are no ticks to list")
   if numbers.is_empty() { "tick {last}" } else { "ticks {numbers.join(", ")} and {last}" }
