@@ -39,7 +39,7 @@ pub type Verdict = solved | fits_so_far | contradicts(Tick)
 pub fn judge(board: Board, top: [Task]) -> Verdict {
   claim (result is :contradicts(_)) == not board.clues.allows(top)
   claim if result is :contradicts(tick) { board.clues.contradicts(top, tick) }
-  claim (result == :solved) == (board.clues.allows(top) and top.size == board.ranges.task_count)
+  claim if board.ranges.allow(top) { (result == :solved) == board.is_solution(top) }
 
   if board.clues.first_conflict(top) is some(tick) { return :contradicts(tick) }
   if top.size == board.ranges.task_count { :solved } else { :fits_so_far }

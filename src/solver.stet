@@ -5,13 +5,34 @@
 import ./schedule { Length, Task, Ticks, max_tasks }
 import ./timeline { Timeline }
 
+part proofs/solver
+
 pub type TaskCount = Int where 1 <= it <= max_tasks
 
 // Costs start at 1.
 pub data Ranges { task_count: TaskCount, min_period: Length, max_period: Length, max_cost: Length }
 
+pub fn Ranges.include(self, task: Task) -> Bool {
+  task.name < @task_count and @min_period <= task.period <= @max_period and task.cost <= @max_cost
+}
+
+// True if each task is within the ranges, and none has two ranks.
+pub fn Ranges.allow(self, top: [Task]) -> Bool {
+  every place in 0..top.size {
+    @include(top[place]) and every above in 0..place { top[above].name != top[place].name }
+  }
+}
+
 // All that the players can see.
 pub data Board { ranges: Ranges, clues: Timeline }
+
+pub spec fn Board.fits(self, top: [Task]) -> Bool {
+  top.size <= @ranges.task_count and @ranges.allow(top) and @clues.allows(top)
+}
+
+pub spec fn Board.is_solution(self, answer: [Task]) -> Bool {
+  answer.size == @ranges.task_count and @fits(answer)
+}
 
 // A step is a list of top ranks that fits the clues, whether or not it leads to a solution. People
 // search in the same way, so the steps measure their work as well as the solver's.
@@ -20,14 +41,27 @@ pub data Findings { solutions: List<List<Task>>, steps: Int }
 // Finds every solution whose highest ranks are `top`, or returns none if that takes more than
 // max_steps.
 pub fn Board.search(self, top: [Task], max_steps: Int) -> Findings? {
+  require top.size <= @ranges.task_count and @ranges.allow(top)
+  claim if result is some(found) {
+    every answer: List<Task> {
+      found.solutions.has(answer) == (@is_solution(answer) and top.is_prefix_of(answer))
+    }
+  }
+
   var findings = Findings { solutions: [], steps: 0 }, placed = copy top
+  prove every answer: List<Task> {
+    if @fits(answer) and top.is_prefix_of(answer) { @fits(top) }
+  } by {
+    top_ranks_fit(self, answer, top.size)
+  }
+
   if @clues.first_conflict(top) is not none { return findings }
 
   free = schedule.left_by(top)
   if @search_below(edit placed, free, max_steps, edit findings) { findings } else { none }
 }
 
-// `placed` fits the clues, and leaves the ticks in `free`. Returns false if the steps ran out.
+// Returns false if the steps ran out.
 fn Board.search_below(
   self,
   edit placed: List<Task>,
@@ -35,6 +69,16 @@ fn Board.search_below(
   max_steps: Int,
   edit findings: Findings,
 ) -> Bool {
+  proved require @fits(placed) and schedule.is_left_by(free, placed)
+  claim if result { placed == old placed }
+  claim if result {
+    every answer: List<Task> {
+      findings.solutions.has(answer)
+        == ((old findings).solutions.has(answer)
+          or (@is_solution(answer) and placed.is_prefix_of(answer)))
+    }
+  }
+
   if findings.steps >= max_steps { return false }
   findings.steps += 1
   if placed.size == @ranges.task_count {
@@ -42,15 +86,29 @@ fn Board.search_below(
     return true
   }
 
+  spec top = placed
+  spec earlier = findings.solutions
   for name in 0..@ranges.task_count {
+    invariant placed == top and @has_searched_to(top, earlier, findings.solutions, name, 0, 0)
+
     if placed.any(task => task.name == name) { continue }
-    for period in @ranges.min_period..=@ranges.max_period {
+    for period in @ranges.min_period..@ranges.max_period + 1 {
+      invariant placed == top
+        and @has_searched_to(top, earlier, findings.solutions, name, period, 0)
+
       var left = free
-      for cost in 1..=@ranges.max_cost {
+      for cost in 1..@ranges.max_cost + 1 {
+        invariant placed == top
+          and @has_searched_to(top, earlier, findings.solutions, name, period, cost)
+        invariant schedule.is_remainder(left, free, period, cost - 1)
+
+        proof schedule.one_more_tick(left, free, period, cost - 1)
         left = schedule.run_one_tick(left, period)
+        task = Task { name, period, cost }
+        proof pruning_is_exact(self, top, task, free, left)
         if @clues.conflicts(name, free ^ left) != 0 { continue }
 
-        placed.push(Task { name, period, cost })
+        placed.push(task)
         if not @search_below(edit placed, left, max_steps, edit findings) { return false }
         _ = placed.pop()
       }
