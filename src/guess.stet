@@ -1,4 +1,5 @@
 // Reads and judges the players' guesses.
+import ./puzzle { Puzzle }
 import ./schedule { Name, Task, Tick }
 import ./solver { Board, Ranges }
 
@@ -7,6 +8,8 @@ pub type Problem = unreadable | unknown_task | repeated(Name) | bad_period(Name)
 // Reads a line such as "B 7 2, A 10 3", which gives each task's letter, period and cost, from rank
 // 1 down. The lower ranks may be left out.
 pub fn parse(line: Str, ranges: Ranges) -> List<Task> {
+  claim if succeeds { ranges.allow(result) }
+
   spaced = line.upper_ascii().replace(",", " ")
   words = spaced.words().list()
   if words.is_empty() { fail Problem.unreadable }
@@ -43,4 +46,16 @@ pub fn judge(board: Board, top: [Task]) -> Verdict {
 
   if board.clues.first_conflict(top) is some(tick) { return :contradicts(tick) }
   if top.size == board.ranges.task_count { :solved } else { :fits_so_far }
+}
+
+// The hidden tasks are accepted, and any other answer is met with a visible tick at which its
+// schedule differs from theirs.
+pub proof fn only_the_truth_is_accepted(played: Puzzle, answer: List<Task>) {
+  require answer.size == played.board.ranges.task_count and played.board.ranges.allow(answer)
+  claim match judge(played.board, answer) {
+    :solved => answer == played.hidden
+    :fits_so_far => false
+    :contradicts(tick) => played.board.clues.at(tick) != :hidden
+      and schedule.runner(answer, tick) != schedule.runner(played.hidden, tick)
+  }
 }

@@ -20,8 +20,14 @@ pub fn Level.ranges(self) -> Ranges {
   }
 }
 
-// The hidden tasks aren't kept, so no hint or verdict can depend on them.
-pub type Puzzle { pub readonly board: Board }
+// Only proofs can read the hidden tasks, so no hint or verdict can depend on them.
+pub type Puzzle { pub readonly board: Board, pub readonly hidden: ProofOnly<List<Task>> }
+  // There's exactly one solution within the ranges.
+  claim every answer: List<Task> { @board.is_solution(answer) == (answer == @hidden) }
+
+  // Every revealed tick matches the hidden schedule, and most ticks aren't revealed.
+  claim @board.clues.matches(@hidden)
+  claim 2 * @board.clues.shown.count_ones() < 64
 
 // The same level and number always give the same puzzle.
 pub fn Puzzle.new(level: Level, number: u64) -> Puzzle {
@@ -34,6 +40,8 @@ pub fn Puzzle.new(level: Level, number: u64) -> Puzzle {
 
 // Works out the hidden tasks from the board, as a player would have to.
 pub fn Puzzle.solve(self) -> List<Task> {
+  claim result == @hidden
+
   findings = @board.search([], Int.max_value()) else panic("a puzzle takes only a few steps")
   findings.solutions.first() else panic("every puzzle has a solution")
 }
@@ -41,21 +49,37 @@ pub fn Puzzle.solve(self) -> List<Task> {
 // Hides as many ticks as the level allows, in a random order. Returns none if the tasks can't be
 // told from others with most of the ticks hidden.
 fn Puzzle.of(tasks: [Task], level: Level, edit rng: random.Rng) -> Puzzle? {
+  require tasks.size == level.ranges().task_count and level.ranges().allow(tasks)
+
   var board = Board { ranges: level.ranges(), clues: Timeline.of(tasks) }
   if not is_fair(board, level) { return none }
 
   var ticks = schedule.list_ticks(all_ticks)
   rng.shuffle(edit ticks)
   for tick in ticks {
+    invariant board.ranges == level.ranges() and board.clues.matches(tasks)
+    invariant is_unambiguous(board)
+
     sparser = Board { ..board, clues: board.clues.hiding(only(tick)) }
     if is_fair(sparser, level) { board = sparser }
   }
 
   if board.clues.shown.count_ones() >= tick_count / 2 { return none }
-  Puzzle { board }
+  prove board.is_solution(tasks)
+  Puzzle { board, hidden: proof_only(tasks) }
+}
+
+spec fn is_unambiguous(board: Board) -> Bool {
+  every a: List<Task> {
+    every b: List<Task> {
+      if board.is_solution(a) and board.is_solution(b) { a == b }
+    }
+  }
 }
 
 fn is_fair(board: Board, level: Level) -> Bool {
+  claim if result { is_unambiguous(board) }
+
   sightings = board.clues.runs[..board.ranges.task_count]
   if sightings.any(ticks => ticks.count_ones() < level.min_sightings) { return false }
 
