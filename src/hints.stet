@@ -15,37 +15,97 @@ pub data Hint { task: Task, evidence: Ticks, needs_lower_ranks: Bool }
 // `place` is 0 for rank 1.
 pub fn find(puzzle: Puzzle, place: Int, question: Question) -> Hint uses nothing {
   require 0 <= place < puzzle.board.ranges.task_count
+  claim result.task == puzzle.hidden[place]
+  claim result.evidence & ~puzzle.board.clues.shown == 0
+
+  // The evidence is enough by itself: no answer that fits it goes wrong first at this fact.
+  claim every answer: List<Task> {
+    if showing_only(puzzle.board, result.evidence).is_solution(answer)
+        and answer[..place] == puzzle.hidden[..place] {
+      first_difference(answer[place], result.task) != question
+    }
+  }
 
   solution = puzzle.solve()
   task = solution[place]
-  var board = puzzle.board
+  board = puzzle.board
   wrong = wrong_tops(board.ranges, solution[..place], task, question)
-  steps = steps_to_rule_out(board, wrong, Int.max_value()) else panic("a puzzle has one solution")
+  var evidence = board.clues.shown
+  steps = steps_to_rule_out(showing_only(board, evidence), wrong, Int.max_value())
+    else panic("a puzzle has one solution")
 
   // A clue is only left out if that adds no steps, or the hint would make the puzzle harder. Late
   // ticks go first, since early ones are easier to work out by hand.
   for tick in reverse schedule.list_ticks(board.clues.shown) {
-    sparser = Board { ..board, clues: board.clues.hiding(only(tick)) }
-    if steps_to_rule_out(sparser, wrong, steps) is not none { board = sparser }
+    invariant evidence & ~board.clues.shown == 0
+    invariant rules_out_all(showing_only(board, evidence), wrong)
+
+    fewer = evidence & ~only(tick)
+    if steps_to_rule_out(showing_only(board, fewer), wrong, steps) is not none { evidence = fewer }
   }
 
-  Hint { task, evidence: board.clues.shown, needs_lower_ranks: steps > 0 }
+  prove every answer: List<Task> {
+    if showing_only(board, evidence).is_solution(answer) and answer[..place] == solution[..place] {
+      first_difference(answer[place], task) != question
+    }
+  } by {
+    prove board.ranges.include(answer[place])
+    prove every other in solution[..place] { other.name != answer[place].name }
+    prove (solution[..place] + [answer[place]]).is_prefix_of(answer)
+  }
+
+  Hint { task, evidence, needs_lower_ranks: steps > 0 }
+}
+
+fn showing_only(board: Board, ticks: Ticks) -> Board {
+  Board { ..board, clues: board.clues.hiding(~ticks) }
 }
 
 // Lists the choices of top ranks that have the earlier facts right, and this one wrong.
 fn wrong_tops(ranges: Ranges, above: [Task], right: Task, question: Question) -> List<List<Task>> {
-  var tops = List<List<Task>>()
+  claim every task: Task {
+    if ranges.include(task)
+        and above.all(other => other.name != task.name)
+        and first_difference(task, right) == question {
+      result.has(above + [task])
+    }
+  }
+
+  all_tasks(ranges)
+    .filter(
+      task => above.all(other => other.name != task.name)
+        and first_difference(task, right) == question
+    )
+    .map(task => above + [task])
+}
+
+fn all_tasks(ranges: Ranges) -> List<Task> {
+  claim every task: Task {
+    if ranges.include(task) { result.has(task) }
+  }
+
+  var tasks = List<Task>()
   for name in 0..ranges.task_count {
-    if above.any(task => task.name == name) { continue }
-    for period in ranges.min_period..=ranges.max_period {
-      for cost in 1..=ranges.max_cost {
-        task = Task { name, period, cost }
-        if first_difference(task, right) == question { tops.push(above + [task]) }
+    invariant has_all_before(tasks, ranges, name, 0, 0)
+
+    for period in ranges.min_period..ranges.max_period + 1 {
+      invariant has_all_before(tasks, ranges, name, period, 0)
+
+      for cost in 1..ranges.max_cost + 1 {
+        invariant has_all_before(tasks, ranges, name, period, cost)
+
+        tasks.push(Task { name, period, cost })
       }
     }
   }
 
-  tops
+  tasks
+}
+
+spec fn has_all_before(tasks: [Task], ranges: Ranges, name: Int, period: Int, cost: Int) -> Bool {
+  every task: Task {
+    if ranges.include(task) and solver.comes_before(task, name, period, cost) { tasks.has(task) }
+  }
 }
 
 fn first_difference(a: Task, b: Task) -> Question? {
@@ -54,10 +114,20 @@ fn first_difference(a: Task, b: Task) -> Question? {
   if a.cost != b.cost { :cost } else { none }
 }
 
+spec fn rules_out_all(board: Board, tops: [List<Task>]) -> Bool {
+  every top in tops {
+    every answer: List<Task> { not (board.is_solution(answer) and top.is_prefix_of(answer)) }
+  }
+}
+
 // Returns none if one of them leads to a solution, or they take more than max_steps between them.
 fn steps_to_rule_out(board: Board, tops: [List<Task>], max_steps: Int) -> Int? {
+  claim if result is not none { rules_out_all(board, tops) }
+
   var steps = 0
-  for top in tops {
+  for index, top in tops {
+    invariant rules_out_all(board, tops[..index])
+
     findings = try board.search(top, max_steps - steps)
     if not findings.solutions.is_empty() { return none }
     steps += findings.steps
