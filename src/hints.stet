@@ -86,26 +86,12 @@ fn all_tasks(ranges: Ranges) -> List<Task> {
 
   var tasks = List<Task>()
   for name in 0..ranges.task_count {
-    invariant has_all_before(tasks, ranges, name, 0, 0)
-
-    for period in ranges.min_period..ranges.max_period + 1 {
-      invariant has_all_before(tasks, ranges, name, period, 0)
-
-      for cost in 1..ranges.max_cost + 1 {
-        invariant has_all_before(tasks, ranges, name, period, cost)
-
-        tasks.push(Task { name, period, cost })
-      }
+    for period in ranges.min_period..=ranges.max_period {
+      for cost in 1..=ranges.max_cost { tasks.push(Task { name, period, cost }) }
     }
   }
 
   tasks
-}
-
-spec fn has_all_before(tasks: [Task], ranges: Ranges, name: Int, period: Int, cost: Int) -> Bool {
-  every task: Task {
-    if ranges.include(task) and solver.comes_before(task, name, period, cost) { tasks.has(task) }
-  }
 }
 
 fn first_difference(a: Task, b: Task) -> Question? {
@@ -125,9 +111,7 @@ fn steps_to_rule_out(board: Board, tops: [List<Task>], max_steps: Int) -> Int? {
   claim if result is not none { rules_out_all(board, tops) }
 
   var steps = 0
-  for index, top in tops {
-    invariant rules_out_all(board, tops[..index])
-
+  for top in tops {
     findings = try board.search(top, max_steps - steps)
     if not findings.solutions.is_empty() { return none }
     steps += findings.steps

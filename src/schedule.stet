@@ -67,8 +67,6 @@ pub fn Task.leaves(self, free: Ticks) -> Ticks {
 
   var left = free
   for done in 0..@cost {
-    invariant is_remainder(left, free, @period, done)
-
     proof one_more_tick(left, free, @period, done)
     left = run_one_tick(left, @period)
   }
@@ -82,8 +80,6 @@ pub fn left_by(tasks: [Task]) -> Ticks {
 
   var free = all_ticks
   for place, task in tasks {
-    invariant is_left_by(free, tasks[..place])
-
     left = task.leaves(free)
     proof one_more_task(tasks[..place + 1], free, left)
     free = left

@@ -89,8 +89,6 @@ fn Board.search_below(
   spec top = placed
   spec earlier = findings.solutions
   for name in 0..@ranges.task_count {
-    invariant placed == top and @has_searched_to(top, earlier, findings.solutions, name, 0, 0)
-
     if placed.any(task => task.name == name) { continue }
     for period in @ranges.min_period..@ranges.max_period + 1 {
       invariant placed == top
@@ -100,6 +98,8 @@ fn Board.search_below(
       for cost in 1..@ranges.max_cost + 1 {
         invariant placed == top
           and @has_searched_to(top, earlier, findings.solutions, name, period, cost)
+
+        // Each cost carries on from the one before, so a candidate takes a single subtraction.
         invariant schedule.is_remainder(left, free, period, cost - 1)
 
         proof schedule.one_more_tick(left, free, period, cost - 1)

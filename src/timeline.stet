@@ -44,7 +44,6 @@ pub fn Timeline.of(tasks: [Task]) -> Timeline {
 
   var runs = [u64(0); max_tasks], free = all_ticks
   for place, task in tasks {
-    invariant schedule.is_left_by(free, tasks[..place])
     invariant every name in 0..max_tasks {
       every tick in 0..64 {
         has_bit(runs[name], tick) == (runner(tasks[..place], tick) == name)

@@ -21,7 +21,7 @@ spec fn Board.has_searched_to(
   }
 }
 
-pub spec fn comes_before(task: Task, name: Int, period: Int, cost: Int) -> Bool {
+spec fn comes_before(task: Task, name: Int, period: Int, cost: Int) -> Bool {
   if task.name != name { return task.name < name }
   if task.period != period { task.period < period } else { task.cost < cost }
 }
@@ -41,7 +41,6 @@ proof fn lower_ranks_are_ignored(tasks: [Task], size: Size, name: schedule.Name,
 
   if tasks.size > size {
     lower_ranks_are_ignored(tasks[..tasks.size - 1], size, name, tick)
-    prove tasks[..tasks.size - 1][..size] == tasks[..size]
   }
 }
 
@@ -55,7 +54,6 @@ proof fn top_ranks_fit(board: Board, answer: [Task], size: Size) {
     }
   } by {
     lower_ranks_are_ignored(answer, size, answer[place].name, tick)
-    prove not board.clues.rules_out(answer, tick)
   }
 }
 
@@ -89,7 +87,6 @@ proof fn pruning_is_exact(board: Board, top: [Task], task: Task, free: Ticks, le
     }
   } by {
     top_ranks_fit(board, answer, top.size + 1)
-    prove answer[..top.size + 1] == longer
   }
 }
 
@@ -100,12 +97,7 @@ proof fn conflicts_decide(clues: Timeline, top: [Task], task: Task, free: Ticks,
 
   longer = top + [task]
   conflicts = clues.conflicts(task.name, free ^ left)
-  prove longer[..top.size] == top
   prove every tick in 0..64 { clues.rules_out(longer, tick) == has_bit(conflicts, tick) } by {
     runner_is_listed(top, tick)
-    prove not clues.rules_out(top, tick)
-    prove has_bit(free ^ left, tick) == (schedule.runner(longer, tick) == task.name)
-    prove every above in top { not clues.is_wrong_about(above.name, longer, tick) }
-    prove longer[top.size] == task
   }
 }
