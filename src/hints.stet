@@ -58,6 +58,11 @@ pub fn find(puzzle: Puzzle, place: Int, question: Question) -> Hint uses nothing
 }
 
 fn showing_only(board: Board, ticks: Ticks) -> Board {
+  claim result.ranges == board.ranges and result.clues.shown == board.clues.shown & ticks
+  claim every tasks: List<Task> {
+    if board.clues.matches(tasks) { result.clues.matches(tasks) }
+  }
+
   Board { ..board, clues: board.clues.hiding(~ticks) }
 }
 
@@ -95,6 +100,10 @@ fn all_tasks(ranges: Ranges) -> List<Task> {
 }
 
 fn first_difference(a: Task, b: Task) -> Question? {
+  claim (result == :name) == (a.name != b.name)
+  claim (result == :period) == (a.name == b.name and a.period != b.period)
+  claim (result is none) == (a == b)
+
   if a.name != b.name { return :name }
   if a.period != b.period { return :period }
   if a.cost != b.cost { :cost } else { none }
