@@ -156,3 +156,17 @@ test "a hint says where to look, and the next says what's there" with scenarios 
 test "hints that were skipped can be gone back to" with scenarios {
   with_tool(() => { expect replies("hint 3\nhint 1").ends_with(replies("hint")) })
 }
+
+test "the clues are drawn, and listed" with scenarios {
+  with_tool(() => {
+    expect run_command("7").stdout.trim_end().ends_with("""
+      shown  .B....A.AB ....C..... .......... .C.A...... ....-..... .C....BA.. .C.B
+
+        A  runs at ticks 6, 8, 33 and 57
+        B  runs at ticks 1, 9, 56 and 63
+        C  runs at ticks 14, 31, 51 and 61
+        -  nothing runs at tick 44
+        .  is hidden, and could be any task or none
+      """)
+  })
+}
