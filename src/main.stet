@@ -32,7 +32,11 @@ fn play(level: Level, number: u64) {
 
   while not sitting.is_over {
     if is_interactive { io.write_stdout("> ") }
-    bytes = input.read_line() else break
+    bytes = input.read_line() else {
+      if is_interactive { Console.print("") }  // Ctrl-D leaves the cursor after the prompt.
+      return
+    }
+
     line = bytes.utf8_lossy()
     if not line.is_blank() { Console.print("{sitting.reply(line)}\n") }
   }

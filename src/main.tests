@@ -85,6 +85,15 @@ test "at a terminal, each line is prompted for and answered at once" with scenar
   })
 }
 
+test "the end of input leaves the terminal on a fresh line" with scenarios {
+  with_tool(() => {
+    process = scenarios.start_command("7", has_terminal: true)
+    process.close_input()
+    expect process.wait_for_exit(1s) == 0
+    expect process.terminal_output().ends_with("\n")
+  })
+}
+
 test "a random puzzle can be played again by its number" with scenarios {
   with_tool(() => {
     first = run_command("--level hard")
