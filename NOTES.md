@@ -12,3 +12,15 @@
 4. A hint is true, and never depends on anything that the players can't see.
 5. Most of a puzzle's ticks are hidden.
 6. Nobody is kept waiting for a puzzle or a hint.
+
+## Other rules
+- A guess that's out of range or names a task twice isn't an answer. It's told which rule it breaks,
+  and gets no tick.
+- A wrong guess is given the earliest visible tick that rules it out. There's no limit on guesses.
+- Top ranks that fit the visible ticks may still be wrong, except in an easy puzzle.
+- The hidden tasks have different periods, and none of their work is dropped. Players aren't told
+  this, so no hint relies on it, and the solution is the only one even without it.
+- After the last hint about rank N, `hint N` starts that rank's hints again.
+- When input isn't a terminal, there's no prompt or list of commands.
+- The exit code is 0 whether or not the puzzle is solved, 1 if input can't be read, and 2 for a bad
+  command line.
