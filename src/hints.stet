@@ -91,12 +91,27 @@ fn all_tasks(ranges: Ranges) -> List<Task> {
 
   var tasks = List<Task>()
   for name in 0..ranges.task_count {
-    for period in ranges.min_period..=ranges.max_period {
-      for cost in 1..=ranges.max_cost { tasks.push(Task { name, period, cost }) }
+    // The prover can find these invariants itself, but only by its longer search.
+    invariant has_all_before(tasks, ranges, name, 0, 0)
+
+    for period in ranges.min_period..ranges.max_period + 1 {
+      invariant has_all_before(tasks, ranges, name, period, 0)
+
+      for cost in 1..ranges.max_cost + 1 {
+        invariant has_all_before(tasks, ranges, name, period, cost)
+
+        tasks.push(Task { name, period, cost })
+      }
     }
   }
 
   tasks
+}
+
+spec fn has_all_before(tasks: [Task], ranges: Ranges, name: Int, period: Int, cost: Int) -> Bool {
+  every task: Task {
+    if ranges.include(task) and solver.comes_before(task, name, period, cost) { tasks.has(task) }
+  }
 }
 
 fn first_difference(a: Task, b: Task) -> Question? {

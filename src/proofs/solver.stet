@@ -21,7 +21,7 @@ spec fn Board.has_searched_to(
   }
 }
 
-spec fn comes_before(task: Task, name: Int, period: Int, cost: Int) -> Bool {
+pub spec fn comes_before(task: Task, name: Int, period: Int, cost: Int) -> Bool {
   if task.name != name { return task.name < name }
   if task.period != period { task.period < period } else { task.cost < cost }
 }
