@@ -179,3 +179,20 @@ test "the clues are drawn, and listed" with scenarios {
       """)
   })
 }
+
+// Players pass numbers around, so a change that fails this test breaks a promise to them.
+test "a level and a number always give the same puzzle" with scenarios {
+  with_tool(() => {
+    last = u64.max_value()
+    for (arguments, row) in [
+      ("-l easy 0", "........B. ......A..C .......... .....B.... A.C....... BA-.CC.A.. ...B"),
+      ("-l medium 42", "A.......B. .A..B..C.. .......... ..CA...DB. ........D. ...C....-. .D.."),
+      ("-l hard 42", "D......... .E....E... .....DA.C- ....B..... .C........ C.B...A..- ...."),
+    ] {
+      expect line_after(run_command(arguments).stdout, "shown  ") == row
+    }
+
+    expect line_after(run_command("-l hard {last}").stdout, "shown  ")
+      == ".BDA...... ...-.D..E. .....A.... ....B.C..E .......E.. .......... C..."
+  })
+}

@@ -33,3 +33,23 @@ test "tasks that look just like others make no puzzle" {
   var rng = random.new(1)
   expect Puzzle.of(tasks, :easy, edit rng) is none
 }
+
+// Sums up the clues of a level's first 200 puzzles. A few samples would miss a change, such as one
+// more dead end, that leaves most puzzles as they were.
+fn fingerprint(level: Level) -> u64 {
+  var sum = u64(0)
+  for number in 0..200 {
+    clues = Puzzle.new(level, u64(number)).board.clues
+    sum = (sum *% 1_000_003) +% clues.shown
+    for ticks in clues.runs { sum = (sum *% 1_000_003) +% ticks }
+  }
+
+  sum
+}
+
+// README.md promises that these never change.
+test fingerprint {
+  :easy   => 11539106006297712414
+  :medium => 4571125223668704120
+  :hard   => 3664208289139231936
+}
