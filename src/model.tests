@@ -23,6 +23,16 @@ pub fn run(tasks: [Task]) -> List<Slot> {
   slots
 }
 
+// True if a task's next job ever comes before its last one has had all of its ticks.
+pub fn drops_work(tasks: [Task]) -> Bool {
+  slots = run(tasks)
+  tasks.any(
+    task => slots.chunks(task.period).any(
+      job => job.size == task.period and job.count(slot => slot == :running(task.name)) < task.cost
+    )
+  )
+}
+
 pub fn random_tasks(
   edit rng: random.Rng,
   count: Int,
@@ -38,21 +48,24 @@ pub fn random_tasks(
   tasks
 }
 
+// Lists every way to add one more rank to `top`.
+pub fn one_rank_more(ranges: Ranges, top: [Task]) -> List<List<Task>> {
+  var longer = List<List<Task>>()
+  for name in 0..ranges.task_count {
+    if top.any(task => task.name == name) { continue }
+    for period in ranges.min_period..=ranges.max_period {
+      for cost in 1..=ranges.max_cost { longer.push(top + [Task { name, period, cost }]) }
+    }
+  }
+
+  longer
+}
+
 // Lists every way to rank the tasks and give them periods and costs.
 pub fn all_answers(ranges: Ranges) -> List<List<Task>> {
   var answers: List<List<Task>> = [[]]
   for _ in 0..ranges.task_count {
-    var longer = List<List<Task>>()
-    for answer in answers {
-      for name in 0..ranges.task_count {
-        if answer.any(task => task.name == name) { continue }
-        for period in ranges.min_period..=ranges.max_period {
-          for cost in 1..=ranges.max_cost { longer.push(answer + [Task { name, period, cost }]) }
-        }
-      }
-    }
-
-    answers = longer
+    answers = answers.flat_map(answer => one_rank_more(ranges, answer))
   }
 
   answers
@@ -68,4 +81,36 @@ pub fn fits(clues: [Slot], answer: [Task]) -> Bool {
 
 pub fn solutions(ranges: Ranges, clues: [Slot]) -> List<List<Task>> {
   all_answers(ranges).filter(answer => fits(clues, answer))
+}
+
+// Returns the earliest visible tick that no choice of lower ranks could explain.
+pub fn first_conflict(clues: [Slot], top: [Task]) -> Int? {
+  for tick, slot in run(top) {
+    clue = clues[tick]
+    if clue == :hidden or clue == slot { continue }
+    if slot != :idle or top.any(task => clue == :running(task.name)) { return tick }
+  }
+
+  none
+}
+
+// Lists the choices of top ranks that start with `top` and fit the clues, whole answers included.
+// It reaches the levels that have too many answers to try them all.
+pub fn fitting_tops(ranges: Ranges, clues: [Slot], top: [Task]) -> List<List<Task>> {
+  if first_conflict(clues, top) is not none { return [] }
+  var tops: List<List<Task>> = [top]
+  for longer in one_rank_more(ranges, top) { tops.append(fitting_tops(ranges, clues, longer)) }
+  tops
+}
+
+test "going down the ranks finds the same solutions as trying every answer" (seed: u64) {
+  var rng = random.new(seed)
+  ranges = Ranges { task_count: 3, min_period: 3, max_period: 5, max_cost: 2 }
+  truth = rng.choice(all_answers(ranges)) else panic("the ranges aren't empty")
+  var clues = run(truth)
+  for edit clue in clues {
+    if rng.below(8) > 0 { clue = :hidden }
+  }
+
+  expect fitting_tops(ranges, clues, []).filter(top => top.size == 3) == solutions(ranges, clues)
 }

@@ -23,6 +23,57 @@ test "an easy puzzle has no dead ends" (number: u64) {
   expect Puzzle.new(:easy, number).board.search([], 1000)?.steps == 4
 }
 
+data Difficulty { ranges: Ranges, sightings: Int, dead_ends: Int }
+
+// The table of levels in README.md, written out again so that a slip in Level can't change it.
+fn promised(level: Level) -> Difficulty {
+  (task_count, min_period, max_period, max_cost, sightings, dead_ends) = match level {
+    :easy => (3, 4, 10, 3, 4, 0)
+    :medium => (4, 5, 14, 3, 3, 3)
+    :hard => (5, 6, 18, 4, 2, 12)
+  }
+
+  Difficulty {
+    ranges: Ranges { task_count, min_period, max_period, max_cost },
+    sightings,
+    dead_ends,
+  }
+}
+
+// Solves the board on the model, and measures how hard it is.
+fn measure(board: Board) -> Difficulty {
+  clues = board.clues.slots()
+  tops = model.fitting_tops(board.ranges, clues, [])
+  [solution] =
+    tops.filter(top => top.size == board.ranges.task_count) else panic("a puzzle has one solution")
+
+  sightings = solution.map(task => clues.count(clue => clue == :running(task.name))).min()
+    else panic("a puzzle has tasks")
+  dead_ends = tops.count(top => top != solution[..top.size])
+  Difficulty { ranges: board.ranges, sightings, dead_ends }
+}
+
+test "no puzzle is harder than its level says" (number: u64) {
+  level = each(Level.all)
+  measured = measure(Puzzle.new(level, number).board)
+  expect measured.ranges == promised(level).ranges
+  expect measured.sightings >= promised(level).sightings
+  expect measured.dead_ends <= promised(level).dead_ends
+}
+
+test "some puzzles are just as hard as their level says" {
+  level = each(Level.all)
+  expect any number in 0..40 {
+    measure(Puzzle.new(level, u64(number)).board) == promised(level)
+  }
+}
+
+test "the hidden tasks have different periods, and none of their work is dropped" (number: u64) {
+  tasks = Puzzle.new(each(Level.all), number).solve()
+  expect tasks.all(task => tasks.count(other => other.period == task.period) == 1)
+  expect not model.drops_work(tasks)
+}
+
 test "tasks that look just like others make no puzzle" {
   // C gets one tick in four, whatever its cost.
   tasks = [

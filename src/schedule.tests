@@ -1,3 +1,6 @@
+import random
+import ./model
+
 fn taken(period: Length, cost: Length, free: Ticks) -> List<Tick> {
   list_ticks(free ^ Task { name: 0, period, cost }.leaves(free))
 }
@@ -36,4 +39,10 @@ test "whether every job finishes depends on the ranks" {
   slow = Task { name: 1, period: 9, cost: 3 }
   expect finishes_every_job([quick, slow])
   expect not finishes_every_job([slow, quick])
+}
+
+test "work is dropped just when the model drops it" (seed: u64) {
+  var rng = random.new(seed)
+  tasks = model.random_tasks(edit rng, each(1..=5), each(8, 18, 64), 4)
+  expect finishes_every_job(tasks) == not model.drops_work(tasks)
 }
