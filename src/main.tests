@@ -1,35 +1,9 @@
 // These tests run the real main on a simulated machine, and use only what it prints.
 import server/scenarios { CommandResult, run_command }
 import ./model
-import ./schedule { Task }
-import ./solver { Ranges }
-import ./timeline { Slot }
+import ./reader { line_after }
 
 fn with_tool(scene: fn()) { scenarios.run(main, autostart: false, scene) }
-
-fn line_after(output: Str, prefix: Str) -> Text {
-  line = output.lines().first_where(it => it.starts_with(prefix)) else panic("a line is missing")
-  line.trim_prefix(prefix)
-}
-
-fn printed_range(output: Str, label: Str) -> (Int, Int) {
-  numbers = line_after(output, "  {label}, ").cut(':').0.words().filter_map(word => word.to_int())
-  (numbers[0], numbers[1])
-}
-
-// Tries every answer within the printed ranges against the printed timeline.
-fn printed_solutions(output: Str) -> List<List<Task>> {
-  (min_period, max_period) = printed_range(output, "period")
-  task_count = printed_range(output, "rank").1
-  max_cost = printed_range(output, "cost").1
-  clues = line_after(output, "shown").replace(" ", "").bytes.map(symbol => match symbol {
-    '.' => Slot.hidden
-    '-' => Slot.idle
-    else => Slot.running(symbol - 'A')
-  })
-
-  model.solutions(Ranges { task_count, min_period, max_period, max_cost }, clues)
-}
 
 // Plays easy puzzle 7, and returns what's printed after the puzzle.
 fn replies(input: [u8]) -> Text {
@@ -44,10 +18,10 @@ fn reply_lines(input: [u8]) -> List<Text> {
 
 test "the puzzle has one solution as it's printed, and that ends the game" with scenarios {
   with_tool(() => {
-    solutions = printed_solutions(run_command("7").stdout)
+    sheet = run_command("7").stdout
+    solutions = model.solutions(reader.ranges(sheet), reader.timeline(sheet, "shown"))
     expect solutions.size == 1
-    typed = solutions[0].map(task => "{Char('A' + u8(task.name))} {task.period} {task.cost}")
-    solved = replies("{typed.join(", ")}\nshow\n")
+    solved = replies("{reader.typed(solutions[0])}\nshow\n")
     chart = solved.strip_suffix("Solved!\n\n") else panic("the solution was refused")
     expect replies("Give up\nshow\n") == "Here's the solution.\n\n{chart}"
   })
