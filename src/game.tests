@@ -112,3 +112,113 @@ test "a guess just outside the printed ranges is told them, and gets no tick" {
     == "The tasks are A to {reader.letter(task_count - 1)}."
   expect not sitting.is_over
 }
+
+// Checks a hint that says where to look. `wrong` has the top ranks that it's meant to rule out.
+fn check_where_to_look(hint: Str, sheet: Str, wrong: [List<Task>], subject: Str) {
+  ranges = reader.ranges(sheet)
+  clues = reader.timeline(sheet, "shown")
+  ticks = reader.numbers(reader.line_after(hint, "Study tick"))
+  expect ticks.all(tick => clues[tick] != :hidden)
+
+  // With just those ticks, no wrong choice leads to a solution, or any further than it did before.
+  cited = List.filled_by(64, tick => if ticks.has(tick) { clues[tick] } else { Slot.hidden })
+  dead_ends = wrong.flat_map(top => model.fitting_tops(ranges, cited, top))
+  expect dead_ends.all(top => top.size < ranges.task_count)
+  expect dead_ends.all(top => model.first_conflict(clues, top) is none)
+
+  var expected: List<Text> = ["That's enough to tell {subject}."]
+  if not dead_ends.is_empty() {
+    expected.push("A wrong choice may only fail when you try the ranks below.")
+  }
+
+  expect hint.lines()[1..].join("\n") == expected.join("\n")
+}
+
+fn check_every_hint(level: Level, number: u64) {
+  var sitting = Game.new(Puzzle.new(level, number))
+  sheet = sitting.show()
+  solution = solve_sheet(sheet)
+  for place, task in solution {
+    name = reader.letter(task.name)
+    given = if place > 0 { ", once the ranks above are in place" } else { "" }
+    tops = model.one_rank_more(reader.ranges(sheet), solution[..place])
+
+    if place < solution.size - 1 {
+      other_tasks = tops.filter(top => top[place].name != task.name)
+      subject = "which task has rank {place + 1}{given}"
+      check_where_to_look(sitting.reply("hint"), sheet, other_tasks, subject)
+    }
+
+    expect sitting.reply("hint") == "{name} has rank {place + 1}."
+
+    same_task = tops.filter(top => top[place].name == task.name)
+    other_periods = same_task.filter(top => top[place].period != task.period)
+    check_where_to_look(sitting.reply("hint"), sheet, other_periods, "{name}'s period{given}")
+    expect sitting.reply("hint") == "{name}'s period is {task.period}."
+
+    other_costs = same_task.filter(top => top[place].period == task.period and top[place] != task)
+    check_where_to_look(sitting.reply("hint"), sheet, other_costs, "{name}'s cost{given}")
+    expect sitting.reply("hint") == "{name}'s cost is {task.cost}."
+  }
+
+  expect sitting.reply("hint") == "That was the last hint. Type your answer!"
+  expect not sitting.is_over
+}
+
+test "every printed hint is true, and follows from the ticks that it prints" (number: u64) {
+  check_every_hint(each(Level.all), number)
+}
+
+test "a hint says so when a wrong choice only fails further down" {
+  var sitting = Game.new(Puzzle.new(:hard, 42))
+  for _ in 0..2 { _ = sitting.reply("hint") }
+  expect sitting.reply("hint") == """
+    Study ticks 11, 16, 25, 26, 41, 52 and 56.
+    That's enough to tell D's period.
+    A wrong choice may only fail when you try the ranks below.
+    """
+  check_every_hint(each(:medium, :hard), 42)
+}
+
+type Rank = Int where 0 <= it <= 6
+type Request = next | about(Rank) | other_line
+
+test "hints come in order, from wherever they were skipped to" (level: Level, requests: [Request]) {
+  played = Puzzle.new(level, 42)
+  count = played.board.ranges.task_count
+
+  // These are all of the hints in order, with their ranks. The last rank has one fewer.
+  var in_order = Game.new(played), script = List<(Int, Text)>()
+  for at in 0..6 * count - 1 { script.push((at / 6 + 1, in_order.reply("hint"))) }
+
+  var sitting = Game.new(played), at = 0
+  for request in requests {
+    line = match request {
+      :next => "hint"
+      :about(rank) if 1 <= rank <= count => {
+        if script.get(at)?.0 != rank { at = 6 * (rank - 1) }
+        "hint {rank}"
+      }
+      :about(rank) => {
+        expect sitting.reply("hint {rank}") == "The ranks are 1 to {count}."
+        continue
+      }
+      :other_line => {
+        for other in ["show", "help", "A 9 1", "?!"] { _ = sitting.reply(other) }
+        continue
+      }
+    }
+
+    expect sitting.reply(line)
+      == (script.get(at)?.1 else "That was the last hint. Type your answer!")
+    at += 1
+  }
+}
+
+test "after a rank's last hint, asking for that rank starts it again" {
+  var sitting = Game.new(Puzzle.new(:hard, 42))
+  rank = each(1..=5)
+  first = sitting.reply("hint {rank}")
+  for _ in 1..(if rank == 5 { 5 } else { 6 }) { expect sitting.reply("hint {rank}") != first }
+  expect sitting.reply("hint {rank}") == first
+}
