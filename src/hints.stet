@@ -3,8 +3,10 @@
 // The facts come in the order that a player would find them: from rank 1 down, and for each rank
 // its task, then that task's period, and then its cost. A hint builds on the facts before it.
 import ./puzzle { Puzzle }
-import ./schedule { Task, Ticks, only }
+import ./schedule { Task, Ticks, max_tasks, only }
 import ./solver { Board, Ranges }
+
+part proofs/hints
 
 pub type Question = name | period | cost
 
@@ -26,6 +28,12 @@ pub fn find(puzzle: Puzzle, place: Int, question: Question) -> Hint uses nothing
     }
   }
 
+  // The players are warned just when a wrong choice for this rank fits the evidence.
+  claim result.needs_lower_ranks == any task: Task {
+    first_difference(task, result.task) == question
+      and showing_only(puzzle.board, result.evidence).fits(puzzle.hidden[..place] + [task])
+  }
+
   solution = puzzle.solve()
   task = solution[place]
   board = puzzle.board
@@ -39,8 +47,15 @@ pub fn find(puzzle: Puzzle, place: Int, question: Question) -> Hint uses nothing
   for tick in reverse schedule.list_ticks(board.clues.shown) {
     invariant evidence & ~board.clues.shown == 0
     invariant rules_out_all(showing_only(board, evidence), wrong)
+    invariant (steps > 0) == fits_any(showing_only(board, evidence), wrong)
 
     fewer = evidence & ~only(tick)
+    prove every top in wrong {
+      if showing_only(board, evidence).fits(top) { showing_only(board, fewer).fits(top) }
+    } by {
+      fewer_clues_fit_more(board, evidence, fewer, top)
+    }
+
     if steps_to_rule_out(showing_only(board, fewer), wrong, steps) is not none { evidence = fewer }
   }
 
@@ -59,6 +74,7 @@ pub fn find(puzzle: Puzzle, place: Int, question: Question) -> Hint uses nothing
 
 fn showing_only(board: Board, ticks: Ticks) -> Board {
   claim result.ranges == board.ranges and result.clues.shown == board.clues.shown & ticks
+  claim every name in 0..max_tasks { result.clues.runs[name] == board.clues.runs[name] & ticks }
   claim every tasks: List<Task> {
     if board.clues.matches(tasks) { result.clues.matches(tasks) }
   }
@@ -74,6 +90,12 @@ fn wrong_tops(ranges: Ranges, above: [Task], right: Task, question: Question) ->
         and first_difference(task, right) == question {
       result.has(above + [task])
     }
+  }
+
+  claim every top in result {
+    top.size == above.size + 1
+      and top[..above.size] == above
+      and first_difference(top[above.size], right) == question
   }
 
   all_tasks(ranges)
@@ -130,9 +152,16 @@ spec fn rules_out_all(board: Board, tops: [List<Task>]) -> Bool {
   }
 }
 
+spec fn fits_any(board: Board, tops: [List<Task>]) -> Bool {
+  any top in tops { board.fits(top) }
+}
+
 // Returns none if one of them leads to a solution, or they take more than max_steps between them.
 fn steps_to_rule_out(board: Board, tops: [List<Task>], max_steps: Int) -> Int? {
   claim if result is not none { rules_out_all(board, tops) }
+  claim if result is some(steps) {
+    0 <= steps <= max(max_steps, 0) and (steps > 0) == fits_any(board, tops)
+  }
 
   var steps = 0
   for top in tops {

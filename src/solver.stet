@@ -48,6 +48,10 @@ pub fn Board.search(self, top: [Task], max_steps: Int) -> Findings? {
     }
   }
 
+  claim if result is some(found) {
+    0 <= found.steps <= max(max_steps, 0) and (found.steps > 0) == @fits(top)
+  }
+
   var findings = Findings { solutions: [], steps: 0 }, placed = copy top
   prove every answer: List<Task> {
     if @fits(answer) and top.is_prefix_of(answer) { @fits(top) }
@@ -70,7 +74,10 @@ fn Board.search_below(
   edit findings: Findings,
 ) -> Bool {
   proved require @fits(placed) and schedule.is_left_by(free, placed)
-  claim if result { placed == old placed }
+  claim if result {
+    placed == old placed and old findings.steps < findings.steps <= max_steps
+  }
+
   claim if result {
     every answer: List<Task> {
       findings.solutions.has(answer)
