@@ -5,10 +5,34 @@ import ./solver { Board, Ranges }
 
 pub type Problem = unreadable | unknown_task | repeated(Name) | bad_period(Name) | bad_cost(Name)
 
+// Case doesn't matter, and a comma counts as a space.
+pub spec fn typed_words(line: Str) -> [List<u8>] {
+  line.upper_ascii().replace(",", " ").word_list()
+}
+
+// True if the words are the letter, period and cost of each task in turn, and nothing else.
+pub spec fn spells(words: [List<u8>], top: [Task]) -> Bool {
+  top.size > 0 and words.size == 3 * top.size and every place in 0..top.size {
+    spells_task(words[3 * place], words[3 * place + 1], words[3 * place + 2], top[place])
+  }
+}
+
+pub spec fn spells_task(letter: [u8], period: [u8], cost: [u8], task: Task) -> Bool {
+  letter.size == 1
+    and letter[0] == "ABCDE"[task.name]
+    and parsed_int(period) == task.period
+    and parsed_int(cost) == task.cost
+}
+
 // Reads a line such as "B 7 2, A 10 3", which gives each task's letter, period and cost, from rank
 // 1 down. The lower ranks may be left out.
 pub fn parse(line: Str, ranges: Ranges) -> List<Task> {
-  claim if succeeds { ranges.allow(result) }
+  claim if succeeds { ranges.allow(result) and spells(typed_words(line), result) }
+
+  // Every guess within the ranges is accepted.
+  claim every top: List<Task> {
+    if ranges.allow(top) and spells(typed_words(line), top) { succeeds }
+  }
 
   spaced = line.upper_ascii().replace(",", " ")
   words = spaced.words().list()
@@ -16,6 +40,26 @@ pub fn parse(line: Str, ranges: Ranges) -> List<Task> {
 
   var tasks = List<Task>()
   for task_words in words.chunks(3) {
+    invariant ranges.allow(tasks) and 3 * tasks.size <= words.size
+    invariant _rest.remaining() == words[3 * tasks.size..].chunks(3).remaining()
+    invariant tasks.is_empty() or spells(typed_words(line)[..3 * tasks.size], tasks)
+
+    spec at = 3 * tasks.size
+    prove task_words == words[at..min(at + 3, words.size)]
+    prove every top: List<Task> {
+      if spells(typed_words(line), top) {
+        tasks.size < top.size
+          and task_words.size == 3
+          and spells_task(task_words[0], task_words[1], task_words[2], top[tasks.size])
+      }
+    }
+
+    prove every top: List<Task> {
+      if spells(typed_words(line), top) {
+        every place in 0..tasks.size { tasks[place].name == top[place].name }
+      }
+    }
+
     task = parse_task(task_words, ranges)
     if tasks.any(above => above.name == task.name) { fail Problem.repeated(task.name) }
     tasks.push(task)
@@ -25,6 +69,18 @@ pub fn parse(line: Str, ranges: Ranges) -> List<Task> {
 }
 
 fn parse_task(words: [Str], ranges: Ranges) -> Task {
+  claim if succeeds {
+    words.size == 3 and spells_task(words[0], words[1], words[2], result) and ranges.include(result)
+  }
+
+  claim every task: Task {
+    if words.size == 3
+        and spells_task(words[0], words[1], words[2], task)
+        and ranges.include(task) {
+      succeeds
+    }
+  }
+
   [letter, period_word, cost_word] = words else fail Problem.unreadable
   if letter.size != 1 or not letter[0].is_letter() { fail Problem.unreadable }
   period = period_word.to_int() else fail Problem.unreadable
