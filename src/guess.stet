@@ -1,6 +1,6 @@
 // Reads and judges the players' guesses.
 import ./puzzle { Puzzle }
-import ./schedule { Name, Task, Tick }
+import ./schedule { Length, Name, Task, Tick }
 import ./solver { Board, Ranges }
 
 pub type Problem = unreadable | unknown_task | repeated(Name) | bad_period(Name) | bad_cost(Name)
@@ -83,14 +83,28 @@ fn parse_task(words: [Str], ranges: Ranges) -> Task {
 
   [letter, period_word, cost_word] = words else fail Problem.unreadable
   if letter.size != 1 or not letter[0].is_letter() { fail Problem.unreadable }
-  period = period_word.to_int() else fail Problem.unreadable
-  cost = cost_word.to_int() else fail Problem.unreadable
+  typed_period = parse_length(period_word)
+  typed_cost = parse_length(cost_word)
 
   name = Int(letter[0]) - 'A'
   if not (0 <= name < ranges.task_count) { fail Problem.unknown_task }
+  period = typed_period else fail Problem.bad_period(name)
   if not (ranges.min_period <= period <= ranges.max_period) { fail Problem.bad_period(name) }
-  if not (1 <= cost <= ranges.max_cost) { fail Problem.bad_cost(name) }
+  cost = typed_cost else fail Problem.bad_cost(name)
+  if cost > ranges.max_cost { fail Problem.bad_cost(name) }
   Task { name, period, cost }
+}
+
+// Returns none for a number that no range includes, however many digits it has.
+fn parse_length(word: Str) -> Length? {
+  number = word.parse_int() catch e {
+    match e {
+      :malformed => fail Problem.unreadable
+      :too_large => return none
+    }
+  }
+
+  Length.of(number)
 }
 
 pub type Verdict = solved | fits_so_far | contradicts(Tick)

@@ -15,6 +15,12 @@ test "a guess outside the ranges is refused" {
   expect parse(each("C 4 0", "C 4 4"), easy) fails :bad_cost(2)
 }
 
+test "a number too long for an Int is out of range like any other" {
+  number = each("99999999999999999999", "-99999999999999999999")
+  expect parse("A {number} 1", easy) fails :bad_period(0)
+  expect parse("A 4 {number}", easy) fails :bad_cost(0)
+}
+
 test "a line that isn't a guess is refused" {
   line = each("", ",", "B 7", "B 7 2 A", "7 7 2", "AB 7 2", "é 7 2", "B x 2", "B 7 1.5")
   expect parse(line, easy) fails :unreadable
