@@ -29,7 +29,21 @@ pub fn Game.show(self) -> Text {
   "{view.rules(@puzzle.board.ranges)}\n\n{view.clues(@puzzle.board)}"
 }
 
+pub spec fn Game.is_solved_by(self, line: Str) -> Bool {
+  guess.spells(guess.typed_words(line), @puzzle.hidden)
+}
+
+pub spec fn is_leaving(line: Str) -> Bool {
+  words = line.lower_ascii().word_list()
+  words == ["quit".bytes] or words == ["give".bytes, "up".bytes]
+}
+
 pub fn Game.reply(edit self, line: Str) -> Text {
+  claim identical(@puzzle, old @puzzle)
+
+  // Nothing ends the game but leaving it, or typing the solution.
+  claim if @is_over and not old @is_over { is_leaving(line) or @is_solved_by(line) }
+
   command = line.lower_ascii()
   match command.words().list() {
     ["help"] | ["?"] => help
@@ -44,6 +58,9 @@ pub fn Game.reply(edit self, line: Str) -> Text {
 }
 
 fn Game.check(edit self, line: Str) -> Text {
+  claim @is_over == (old @is_over or @is_solved_by(line))
+  claim if @is_solved_by(line) { succeeds }
+
   board = @puzzle.board
   tasks = guess.parse(line, board.ranges)
   match guess.judge(board, tasks) {

@@ -111,7 +111,10 @@ pub type Verdict = solved | fits_so_far | contradicts(Tick)
 
 pub fn judge(board: Board, top: [Task]) -> Verdict {
   claim (result is :contradicts(_)) == not board.clues.allows(top)
-  claim if result is :contradicts(tick) { board.clues.contradicts(top, tick) }
+  claim if result is :contradicts(tick) {
+    board.clues.contradicts(top, tick) and board.clues.is_first_to_rule_out(top, tick)
+  }
+
   claim if board.ranges.allow(top) { (result == :solved) == board.is_solution(top) }
 
   if board.clues.first_conflict(top) is some(tick) { return :contradicts(tick) }
@@ -128,4 +131,12 @@ pub proof fn only_the_truth_is_accepted(played: Puzzle, answer: List<Task>) {
     :contradicts(tick) => played.board.clues.at(tick) != :hidden
       and schedule.runner(answer, tick) != schedule.runner(played.hidden, tick)
   }
+}
+
+// Players who are on the right track are never sent back.
+pub proof fn true_top_ranks_are_never_refused(played: Puzzle, size: Size) {
+  require size < played.hidden.size
+  claim judge(played.board, played.hidden[..size]) == :fits_so_far
+
+  solver.top_ranks_fit(played.board, played.hidden, size)
 }

@@ -4,6 +4,8 @@ import ./schedule { Length, Task, all_ticks, only, tick_count }
 import ./solver { Board, Ranges, TaskCount }
 import ./timeline { Timeline }
 
+part proofs/puzzle
+
 // Each task is shown running at least min_sightings times, as a start on its period. A dead end is
 // a wrong choice of top ranks that fits the clues, and only fails further down.
 pub table Level | min_sightings: Int | max_dead_ends: Int {
@@ -20,17 +22,43 @@ pub fn Level.ranges(self) -> Ranges {
   }
 }
 
+// The way to the solution takes a step for each task, and one to start.
+fn Level.max_steps(self) -> Int { @ranges().task_count + 1 + @max_dead_ends }
+
 // Only proofs can read the hidden tasks, so no hint or verdict can depend on them.
 pub type Puzzle { pub readonly board: Board, pub readonly hidden: ProofOnly<List<Task>> }
   // There's exactly one solution within the ranges.
+  claim @board.is_solution(@hidden)
   claim every answer: List<Task> { @board.is_solution(answer) == (answer == @hidden) }
 
   // Every revealed tick matches the hidden schedule, and most ticks aren't revealed.
   claim @board.clues.matches(@hidden)
   claim 2 * @board.clues.shown.count_ones() < 64
 
+// True if the puzzle has the level's ranges, and is no harder than the level allows.
+pub spec fn Puzzle.is_at(self, level: Level) -> Bool {
+  @board.ranges == level.ranges()
+    and shows_each_task(@board, level.min_sightings)
+    and every tops: List<List<Task>> {
+      if tops.all_distinct(top => top) and every top in tops { @is_dead_end(top) } {
+        tops.size <= level.max_dead_ends
+      }
+    }
+}
+
+pub spec fn Puzzle.is_dead_end(self, top: [Task]) -> Bool {
+  @board.fits(top) and not top.is_prefix_of(@hidden)
+}
+
+pub spec fn shows_each_task(board: Board, times: Int) -> Bool {
+  every name in 0..board.ranges.task_count { board.clues.runs[name].count_ones() >= times }
+}
+
 // The same level and number always give the same puzzle.
 pub fn Puzzle.new(level: Level, number: u64) -> Puzzle {
+  claim result.is_at(level)
+  claim result.hidden.all_distinct(task => task.period)
+
   var rng = random.stream(number, Int(level))
   loop {
     tasks = invent_tasks(level.ranges(), edit rng)
@@ -50,6 +78,7 @@ pub fn Puzzle.solve(self) -> List<Task> {
 // told from others with most of the ticks hidden.
 fn Puzzle.of(tasks: [Task], level: Level, edit rng: random.Rng) -> Puzzle? {
   require tasks.size == level.ranges().task_count and level.ranges().allow(tasks)
+  claim if result is some(puzzle) { puzzle.hidden == tasks and puzzle.is_at(level) }
 
   var board = Board { ranges: level.ranges(), clues: Timeline.of(tasks) }
   if not is_fair(board, level) { return none }
@@ -58,7 +87,7 @@ fn Puzzle.of(tasks: [Task], level: Level, edit rng: random.Rng) -> Puzzle? {
   rng.shuffle(edit ticks)
   for tick in ticks {
     invariant board.ranges == level.ranges() and board.clues.matches(tasks)
-    invariant is_unambiguous(board)
+    invariant is_unambiguous(board) and is_easy_enough(board, level)
 
     sparser = Board { ..board, clues: board.clues.hiding(only(tick)) }
     if is_fair(sparser, level) { board = sparser }
@@ -66,7 +95,21 @@ fn Puzzle.of(tasks: [Task], level: Level, edit rng: random.Rng) -> Puzzle? {
 
   if board.clues.shown.count_ones() >= tick_count / 2 { return none }
   prove board.is_solution(tasks)
-  Puzzle { board, hidden: proof_only(tasks) }
+  puzzle = Puzzle { board, hidden: proof_only(tasks) }
+  prove every tops: List<List<Task>> {
+    if tops.all_distinct(top => top) and every top in tops { puzzle.is_dead_end(top) } {
+      tops.size <= level.max_dead_ends
+    }
+  } by {
+    dead_ends_take_steps(
+      puzzle,
+      tops[..min(tops.size, level.max_dead_ends + 1)],
+      0,
+      level.max_steps(),
+    )
+  }
+
+  puzzle
 }
 
 spec fn is_unambiguous(board: Board) -> Bool {
@@ -77,18 +120,23 @@ spec fn is_unambiguous(board: Board) -> Bool {
   }
 }
 
+spec fn is_easy_enough(board: Board, level: Level) -> Bool {
+  shows_each_task(board, level.min_sightings) and board.fits_at_most([], level.max_steps())
+}
+
 fn is_fair(board: Board, level: Level) -> Bool {
-  claim if result { is_unambiguous(board) }
+  claim if result { is_unambiguous(board) and is_easy_enough(board, level) }
 
   sightings = board.clues.runs[..board.ranges.task_count]
   if sightings.any(ticks => ticks.count_ones() < level.min_sightings) { return false }
 
-  // The way to the solution takes a step for each task, and one to start.
-  findings = board.search([], board.ranges.task_count + 1 + level.max_dead_ends) else return false
+  findings = board.search([], level.max_steps()) else return false
   findings.solutions.size == 1
 }
 
 fn invent_tasks(ranges: Ranges, edit rng: random.Rng) -> List<Task> {
+  claim result.all_distinct(task => task.period)
+
   loop {
     var tasks = List<Task>()
     for name in 0..ranges.task_count {

@@ -34,6 +34,15 @@ pub spec fn Board.is_solution(self, answer: [Task]) -> Bool {
   answer.size == @ranges.task_count and @fits(answer)
 }
 
+// True if no more than `limit` lists of top ranks start with `top` and fit the clues.
+pub spec fn Board.fits_at_most(self, top: [Task], limit: Int) -> Bool {
+  every tops: List<List<Task>> {
+    if tops.all_distinct(it => it) and every it in tops { @fits(it) and top.is_prefix_of(it) } {
+      tops.size <= limit
+    }
+  }
+}
+
 // A step is a list of top ranks that fits the clues, whether or not it leads to a solution. People
 // search in the same way, so the steps measure their work as well as the solver's.
 pub data Findings { solutions: List<List<Task>>, steps: Int }
@@ -52,6 +61,8 @@ pub fn Board.search(self, top: [Task], max_steps: Int) -> Findings? {
     0 <= found.steps <= max(max_steps, 0) and (found.steps > 0) == @fits(top)
   }
 
+  claim if result is some(found) { @fits_at_most(top, found.steps) }
+
   var findings = Findings { solutions: [], steps: 0 }, placed = copy top
   prove every answer: List<Task> {
     if @fits(answer) and top.is_prefix_of(answer) { @fits(top) }
@@ -62,7 +73,17 @@ pub fn Board.search(self, top: [Task], max_steps: Int) -> Findings? {
   if @clues.first_conflict(top) is not none { return findings }
 
   free = schedule.left_by(top)
-  if @search_below(edit placed, free, max_steps, edit findings) { findings } else { none }
+  var visited: ProofOnly<List<List<Task>>> = proof_only([])
+  if not @search_below(edit placed, free, max_steps, edit findings, edit visited) { return none }
+  prove every tops: List<List<Task>> {
+    if tops.all_distinct(it => it) and every it in tops { @fits(it) and top.is_prefix_of(it) } {
+      tops.size <= findings.steps
+    }
+  } by {
+    pigeonhole(tops, it => it, visited)
+  }
+
+  findings
 }
 
 // Returns false if the steps ran out.
@@ -72,8 +93,17 @@ fn Board.search_below(
   free: Ticks,
   max_steps: Int,
   edit findings: Findings,
+  edit visited: ProofOnly<List<List<Task>>>,
 ) -> Bool {
   proved require @fits(placed) and schedule.is_left_by(free, placed)
+  proved require visited.size == findings.steps
+  claim visited.size == findings.steps
+  claim if result {
+    every it: List<Task> {
+      if (old visited).has(it) or (@fits(it) and placed.is_prefix_of(it)) { visited.has(it) }
+    }
+  }
+
   claim if result {
     placed == old placed and old findings.steps < findings.steps <= max_steps
   }
@@ -88,6 +118,7 @@ fn Board.search_below(
 
   if findings.steps >= max_steps { return false }
   findings.steps += 1
+  visited = proof_only(visited + [placed])
   if placed.size == @ranges.task_count {
     findings.solutions.push(placed)
     return true
@@ -95,16 +126,23 @@ fn Board.search_below(
 
   spec top = placed
   spec earlier = findings.solutions
+  spec seen = visited
   for name in 0..@ranges.task_count {
+    invariant visited.size == findings.steps and @has_visited_to(top, seen, visited, name, 0, 0)
+
     if placed.any(task => task.name == name) { continue }
     for period in @ranges.min_period..@ranges.max_period + 1 {
       invariant placed == top
         and @has_searched_to(top, earlier, findings.solutions, name, period, 0)
+      invariant visited.size == findings.steps
+        and @has_visited_to(top, seen, visited, name, period, 0)
 
       var left = free
       for cost in 1..@ranges.max_cost + 1 {
         invariant placed == top
           and @has_searched_to(top, earlier, findings.solutions, name, period, cost)
+        invariant visited.size == findings.steps
+          and @has_visited_to(top, seen, visited, name, period, cost)
 
         // Each cost carries on from the one before, so a candidate takes a single subtraction.
         invariant schedule.is_remainder(left, free, period, cost - 1)
@@ -116,7 +154,10 @@ fn Board.search_below(
         if @clues.conflicts(name, free ^ left) != 0 { continue }
 
         placed.push(task)
-        if not @search_below(edit placed, left, max_steps, edit findings) { return false }
+        if not @search_below(edit placed, left, max_steps, edit findings, edit visited) {
+          return false
+        }
+
         _ = placed.pop()
       }
     }

@@ -30,6 +30,10 @@ pub spec fn Timeline.rules_out(self, top: [Task], tick: Int) -> Bool {
   any task in top { @is_wrong_about(task.name, top, tick) }
 }
 
+pub spec fn Timeline.is_first_to_rule_out(self, top: [Task], tick: Int) -> Bool {
+  @rules_out(top, tick) and every earlier in 0..tick { not @rules_out(top, earlier) }
+}
+
 pub spec fn Timeline.allows(self, top: [Task]) -> Bool {
   every tick in 0..64 { not @rules_out(top, tick) }
 }
@@ -104,7 +108,7 @@ pub fn Timeline.conflicts(self, name: Name, ticks: Ticks) -> Ticks {
 // Returns the earliest shown tick that rules out these tasks as the top ranks.
 pub fn Timeline.first_conflict(self, top: [Task]) -> Tick? {
   claim (result is none) == @allows(top)
-  claim if result is some(tick) { @rules_out(top, tick) }
+  claim if result is some(tick) { @is_first_to_rule_out(top, tick) }
 
   proposed = Timeline.of(top)
   var wrong: Ticks = 0

@@ -21,6 +21,27 @@ spec fn Board.has_searched_to(
   }
 }
 
+// The same for the lists of top ranks that fit, all of which have to be in `visited`.
+spec fn Board.has_visited_to(
+  self,
+  top: [Task],
+  earlier: [List<Task>],
+  visited: [List<Task>],
+  name: Int,
+  period: Int,
+  cost: Int,
+) -> Bool {
+  every longer: List<Task> {
+    if earlier.has(longer)
+        or (@fits(longer)
+          and top.is_prefix_of(longer)
+          and longer.size > top.size
+          and comes_before(longer[top.size], name, period, cost)) {
+      visited.has(longer)
+    }
+  }
+}
+
 pub spec fn comes_before(task: Task, name: Int, period: Int, cost: Int) -> Bool {
   if task.name != name { return task.name < name }
   if task.period != period { task.period < period } else { task.cost < cost }
@@ -44,7 +65,7 @@ proof fn lower_ranks_are_ignored(tasks: [Task], size: Size, name: schedule.Name,
   }
 }
 
-proof fn top_ranks_fit(board: Board, answer: [Task], size: Size) {
+pub proof fn top_ranks_fit(board: Board, answer: [Task], size: Size) {
   require size <= answer.size and board.fits(answer)
   claim board.fits(answer[..size])
 
