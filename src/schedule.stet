@@ -127,6 +127,9 @@ pub fn only(tick: Tick) -> Ticks { u64(1) << tick }
 pub fn has(ticks: Ticks, tick: Tick) -> Bool { (ticks >> tick) & 1 == 1 }
 
 pub fn list_ticks(ticks: Ticks) -> List<Tick> {
+  claim every tick in 0..64 { result.has(tick) == has_bit(ticks, tick) }
+  claim every at in 1..result.size { result[at - 1] < result[at] }
+
   var listed = List<Tick>()
   for tick in 0..tick_count {
     if has(ticks, tick) { listed.push(tick) }

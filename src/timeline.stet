@@ -78,6 +78,8 @@ pub fn Timeline.at(self, tick: Tick) -> Slot {
 pub fn Timeline.slots(self) -> List<Slot> { List.filled_by(tick_count, tick => @at(tick)) }
 
 pub fn Timeline.idle_ticks(self) -> Ticks {
+  claim every tick in 0..64 { has_bit(result, tick) == (@at(tick) == :idle) }
+
   var idle = @shown
   for ticks in @runs { idle &= ~ticks }
   idle

@@ -6,7 +6,28 @@ import ./timeline { Slot, Timeline }
 const label_width = 7
 const group_size = 10
 
-pub fn letter(name: Name) -> Char { Char('A' + u8(name)) }
+pub fn letter(name: Name) -> Char {
+  claim result == Char("ABCDE"[name])
+
+  Char('A' + u8(name))
+}
+
+// A row has a label, and then the ticks in groups of ten, with a space between groups.
+pub spec fn column(tick: Tick) -> Int { 7 + tick + tick / 10 }
+
+// True if the line has each of the timeline's ticks in its column, and ends with the last.
+pub spec fn draws(line: [u8], timeline: Timeline) -> Bool {
+  line.size == column(63) + 1
+    and every tick in 0..64 { line[column(tick)] == drawn(timeline.at(tick)) }
+}
+
+pub spec fn drawn(slot: Slot) -> u8 {
+  match slot {
+    :hidden => '.'
+    :idle => '-'
+    :running(name) => "ABCDE"[name]
+  }
+}
 
 pub fn rules(ranges: Ranges) -> Text {
   count = ranges.task_count
@@ -72,12 +93,28 @@ fn ruler() -> Text {
 }
 
 fn timeline_row(label: Str, timeline: Timeline) -> Text {
+  proved require label.size <= label_width and label.is_ascii()
+  claim draws(result, timeline)
+
   row(label, tick => symbol(timeline.at(tick)))
 }
 
 fn row(label: Str, cell: fn(Tick) -> Char) -> Text {
+  spec is_plain = label.size <= label_width
+    and label.is_ascii()
+    and every tick in 0..64 { cell(tick) is '!'..='~' }
+  claim if is_plain {
+    result.size == column(63) + 1
+      and every tick in 0..64 { result[column(tick)] == Int(cell(tick)) }
+  }
+
   var line = label.pad_end(label_width)
   for tick in 0..tick_count {
+    invariant if is_plain {
+      line.size == (if tick == 0 { label_width } else { column(tick - 1) + 1 })
+        and every done in 0..tick { line[column(done)] == Int(cell(done)) }
+    }
+
     if tick > 0 and tick % group_size == 0 { line.push(' ') }
     line.push_char(cell(tick))
   }
