@@ -57,7 +57,7 @@ pub spec fn shows_each_task(board: Board, times: Int) -> Bool {
 // The same level and number always give the same puzzle.
 pub fn Puzzle.new(level: Level, number: u64) -> Puzzle {
   claim result.is_at(level)
-  claim result.hidden.all_distinct(task => task.period)
+  claim result.hidden.all_distinct(task => task.period) and schedule.drops_no_work(result.hidden)
 
   var rng = random.stream(number, Int(level))
   loop {
@@ -135,7 +135,7 @@ fn is_fair(board: Board, level: Level) -> Bool {
 }
 
 fn invent_tasks(ranges: Ranges, edit rng: random.Rng) -> List<Task> {
-  claim result.all_distinct(task => task.period)
+  claim result.all_distinct(task => task.period) and schedule.drops_no_work(result)
 
   loop {
     var tasks = List<Task>()

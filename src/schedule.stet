@@ -43,6 +43,19 @@ pub spec fn idle_this_period(tasks: [Task], period: Length, tick: Int) -> Int {
   idle_this_period(tasks, period, tick - 1) + Int(runner(tasks, tick - 1) is none)
 }
 
+// True if the ranks above leave this task its cost in each period that ends within the timeline.
+pub spec fn has_time_for(above: [Task], task: Task) -> Bool {
+  every last in 0..64 {
+    if (last + 1) % task.period == 0 {
+      idle_this_period(above, task.period, last) + Int(runner(above, last) is none) >= task.cost
+    }
+  }
+}
+
+pub spec fn drops_no_work(tasks: [Task]) -> Bool {
+  every place, task in tasks { has_time_for(tasks[..place], task) }
+}
+
 pub spec fn is_left_by(free: Ticks, tasks: [Task]) -> Bool {
   every tick in 0..64 { has_bit(free, tick) == (runner(tasks, tick) is none) }
 }
@@ -90,12 +103,18 @@ pub fn left_by(tasks: [Task]) -> Ticks {
 
 // Returns false if any work is dropped. A job may still be cut off by the end of the timeline.
 pub fn finishes_every_job(tasks: [Task]) -> Bool {
+  claim if result { drops_no_work(tasks) }
+
   var free = all_ticks
-  for task in tasks {
+  for place, task in tasks {
+    invariant is_left_by(free, tasks[..place]) and drops_no_work(tasks[..place])
+
     left = task.leaves(free)
     whole_periods = all_ticks >> (tick_count % task.period)
     work_done = ((free ^ left) & whole_periods).count_ones()
     if work_done < tick_count / task.period * task.cost { return false }
+    proof all_work_means_every_job(tasks[..place], task, free, left)
+    proof one_more_task(tasks[..place + 1], free, left)
     free = left
   }
 

@@ -76,3 +76,48 @@ pub proof fn one_more_task(tasks: [Task], free: Ticks, left: Ticks) {
     free_is_idle(free, tasks[..tasks.size - 1], tasks[tasks.size - 1].period, tick)
   }
 }
+
+spec fn count_before(ticks: Ticks, end: Int) -> Int {
+  if end <= 0 { 0 } else { (ticks & (all_ticks >> u8(64 - min(end, 64)))).count_ones() }
+}
+
+proof fn count_one_more(ticks: Ticks, tick: Tick) {
+  claim count_before(ticks, tick + 1) == count_before(ticks, tick) + Int(has_bit(ticks, tick)) by {
+    cases tick
+  }
+}
+
+// No job gets more than its cost, so once one has fallen short, the total stays short.
+proof fn shortfall_lasts(free: Ticks, left: Ticks, task: Task, last: Tick, end: Int) {
+  require 0 <= end <= 64 and is_remainder(left, free, task.period, task.cost)
+  require (last + 1) % task.period == 0
+  require free_this_period(free, task.period, last) + Int(has_bit(free, last)) < task.cost
+  claim count_before(free ^ left, end) + Int(end > last)
+    <= end / task.period * task.cost + min(free_this_period(free, task.period, end), task.cost)
+
+  if end > 0 {
+    shortfall_lasts(free, left, task, last, end - 1)
+    count_one_more(free ^ left, end - 1)
+    prove end / task.period == (end - 1) / task.period + Int(end % task.period == 0)
+  }
+}
+
+proof fn all_work_means_every_job(above: [Task], task: Task, free: Ticks, left: Ticks) {
+  require is_left_by(free, above) and is_remainder(left, free, task.period, task.cost)
+  require count_before(free ^ left, 64 - 64 % task.period) >= 64 / task.period * task.cost
+  claim has_time_for(above, task)
+
+  end = 64 - 64 % task.period
+  prove end % task.period == 0 and end / task.period == 64 / task.period
+  prove every last in 0..64 {
+    if (last + 1) % task.period == 0 {
+      idle_this_period(above, task.period, last) + Int(runner(above, last) is none) >= task.cost
+    }
+  } by {
+    free_is_idle(free, above, task.period, last)
+    prove last < end
+    if free_this_period(free, task.period, last) + Int(has_bit(free, last)) < task.cost {
+      shortfall_lasts(free, left, task, last, end)
+    }
+  }
+}
