@@ -16,3 +16,9 @@ for level in easy medium hard; do
     awk 'length > 80 { print "too wide: " $0; exit 1 }' verdict
   done
 done
+
+# Input that can't be read, such as a folder, is reported with exit code 1.
+status=0
+"$PROGRAM" 7 < . > sheet 2> complaint || status=$?
+[ "$status" -eq 1 ]
+grep -q '^guess-tasks: ' complaint
