@@ -117,10 +117,10 @@ fn all_tasks(ranges: Ranges) -> List<Task> {
     invariant has_all_before(tasks, ranges, name, 0, 0)
 
     for period in ranges.min_period..ranges.max_period + 1 {
-      invariant has_all_before(tasks, ranges, name, period, 0)
+      invariant has_all_before(tasks, ranges, name, period, 0)  // As above.
 
       for cost in 1..ranges.max_cost + 1 {
-        invariant has_all_before(tasks, ranges, name, period, cost)
+        invariant has_all_before(tasks, ranges, name, period, cost)  // As above.
 
         tasks.push(Task { name, period, cost })
       }

@@ -107,6 +107,7 @@ pub fn finishes_every_job(tasks: [Task]) -> Bool {
 
   var free = all_ticks
   for place, task in tasks {
+    // The ranks above have all had their time, and `free` is what they left.
     invariant is_left_by(free, tasks[..place]) and drops_no_work(tasks[..place])
 
     left = task.leaves(free)

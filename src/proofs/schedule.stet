@@ -82,9 +82,7 @@ spec fn count_before(ticks: Ticks, end: Int) -> Int {
 }
 
 proof fn count_one_more(ticks: Ticks, tick: Tick) {
-  claim count_before(ticks, tick + 1) == count_before(ticks, tick) + Int(has_bit(ticks, tick)) by {
-    cases tick
-  }
+  claim count_before(ticks, tick + 1) == count_before(ticks, tick) + Int(has_bit(ticks, tick))
 }
 
 // No job gets more than its cost, so once one has fallen short, the total stays short.
@@ -115,7 +113,6 @@ proof fn all_work_means_every_job(above: [Task], task: Task, free: Ticks, left: 
     }
   } by {
     free_is_idle(free, above, task.period, last)
-    prove last < end
     if free_this_period(free, task.period, last) + Int(has_bit(free, last)) < task.cost {
       shortfall_lasts(free, left, task, last, end)
     }
