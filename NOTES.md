@@ -12,6 +12,7 @@
 4. A hint is true, and never depends on anything that the players can't see.
 5. Most of a puzzle's ticks are hidden.
 6. Nobody is kept waiting for a puzzle or a hint.
+7. A level and a number always give the same puzzle, and it's no harder than the level says.
 
 ## Other rules
 - A guess that's out of range or names a task twice isn't an answer. It's told which rule it breaks,

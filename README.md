@@ -54,19 +54,36 @@ puzzle and giving all of its hints took under 3 ms in the slowest of 1,500 runs.
 
 - The bit masks give the same schedule as the rule above, applied a tick at a time.
 - Every puzzle has exactly one solution within its ranges.
-- Every revealed tick matches the hidden schedule.
-- The solution is accepted. Any other full answer within the ranges is given a visible tick at which
-  its schedule differs from the hidden one.
+- Every revealed tick matches the hidden schedule, and most ticks are hidden.
+- A puzzle has its level's ranges, shows each task as often as the level asks, and has no more dead
+  ends than it allows. The hidden tasks have different periods, and none of their work is dropped.
+  That the program's levels have the numbers in the table above is only tested.
+- A guess is read as the letters and numbers that were typed. It's accepted for judging if, and only
+  if, it's within the ranges and names no task twice. Which reason a refusal gives is only tested.
+- The solution is accepted, and its top ranks are never refused. Any other full answer within the
+  ranges is given a visible tick at which its schedule differs from the hidden one. A guess that's
+  given a tick gets the earliest that rules it out.
+- No line ends the game but the solution, `give up` or `quit`. That a guess is never mistaken for a
+  command is only tested.
 - The task that a hint is about is the true one for its rank. The ticks that it cites are visible,
-  and with the facts that come before it, they rule out every other answer to its question. The
-  program doesn't keep the hidden tasks or ticks, so a hint can't use them.
+  and with the facts that come before it, they rule out every other answer to its question. It's
+  marked as needing the ranks below just when a wrong choice for its own rank fits those ticks. The
+  program doesn't keep the hidden tasks or ticks, so a hint can't use them. Putting a hint into
+  words is only tested.
+- The `shown` and `yours` rows draw every tick of the timeline that they're given, with the right
+  symbol in the right column. The rest of the page, and which timeline each row gets, is only tested.
 
-A new puzzle is checked as it's made, for one solution and for having most of its ticks hidden, and
-other tasks are drawn if it fails. It's that check, with the solver behind it, that's proved.
+A new puzzle is checked as it's made, for one solution, for most ticks hidden and for the rules of
+its level and its tasks, and other tasks are drawn if it fails. It's those checks, with the solver
+behind them, that are proved. The proofs cover the calls that return, and don't rule out a panic.
 
 ## What's only tested
 
-- That a puzzle and a hint are always found, and quickly, and that a puzzle is as hard as its level
-  says.
-- Reading what's typed, the order of the hints, and all that's printed. One test reads a printed
-  puzzle back, and solves it by trying every answer on a plain scheduler.
+- All that's printed. Tests play generated puzzles at every level, and read the output back as a
+  player would. A plain scheduler solves each one from its printed sheet, and checks the ranges, the
+  ruler, the list of clues, the solution's chart, the replies to wrong guesses, and every hint.
+- The order of the hints, the commands, the prompt and the exit codes.
+- That a level and a number always give the same puzzle. The first 200 of each level are pinned.
+- That a level isn't easier than it says: some of its puzzles reach both of its limits. A single
+  puzzle may have fewer dead ends, or none.
+- That a puzzle and a hint are always found, and quickly. A script times 500 hard sittings.

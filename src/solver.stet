@@ -86,7 +86,7 @@ pub fn Board.search(self, top: [Task], max_steps: Int) -> Findings? {
   findings
 }
 
-// Returns false if the steps ran out.
+// Returns false if the steps ran out. `visited` lists the steps for the proof, and costs nothing.
 fn Board.search_below(
   self,
   edit placed: List<Task>,
