@@ -122,6 +122,12 @@ fn check_where_to_look(hint: Str, sheet: Str, wrong: [List<Task>], subject: Str)
 
   // With just those ticks, no wrong choice leads to a solution, or any further than it did before.
   cited = List.filled_by(64, tick => if ticks.has(tick) { clues[tick] } else { Slot.hidden })
+
+  // This comes first, since with too few ticks the search below would try nearly every answer.
+  expect wrong.all(
+    top => model.first_conflict(cited, top) is not none or model.first_conflict(clues, top) is none
+  )
+
   dead_ends = wrong.flat_map(top => model.fitting_tops(ranges, cited, top))
   expect dead_ends.all(top => top.size < ranges.task_count)
   expect dead_ends.all(top => model.first_conflict(clues, top) is none)
