@@ -71,7 +71,8 @@ puzzle and giving all of its hints took under 3 ms in the slowest of 1,500 runs.
   program doesn't keep the hidden tasks or ticks, so a hint can't use them. Putting a hint into
   words is only tested.
 - The `shown` and `yours` rows draw every tick of the timeline that they're given, with the right
-  symbol in the right column. The rest of the page, and which timeline each row gets, is only tested.
+  symbol in the right column. The rest of the page, and which timeline each row gets, is only
+  tested.
 
 A new puzzle is checked as it's made, for one solution, for most ticks hidden and for the rules of
 its level and its tasks, and other tasks are drawn if it fails. It's those checks, with the solver
