@@ -63,8 +63,7 @@ puzzle and giving all of its hints took under 3 ms in the slowest of 1,500 runs.
 - The solution is accepted, and its top ranks are never refused. Any other full answer within the
   ranges is given a visible tick at which its schedule differs from the hidden one. A guess that's
   given a tick gets the earliest that rules it out.
-- No line ends the game but the solution, `give up` or `quit`. That a guess is never mistaken for a
-  command is only tested.
+- Typing the solution, `give up` or `quit` ends the game, and no other line does.
 - The task that a hint is about is the true one for its rank. The ticks that it cites are visible,
   and with the facts that come before it, they rule out every other answer to its question. It's
   marked as needing the ranks below just when a wrong choice for its own rank fits those ticks. The

@@ -7,6 +7,8 @@ import ./solver { Board, Ranges }
 import ./timeline { Timeline }
 import ./view { letter }
 
+part proofs/game
+
 pub const help = """
   Type a guess from rank 1 down, as a letter, a period and a cost for each task:
     B 7 2, A 10 3, C 9 1
@@ -41,9 +43,10 @@ pub spec fn is_leaving(line: Str) -> Bool {
 pub fn Game.reply(edit self, line: Str) -> Text {
   claim identical(@puzzle, old @puzzle)
 
-  // Nothing ends the game but leaving it, or typing the solution.
-  claim if @is_over and not old @is_over { is_leaving(line) or @is_solved_by(line) }
+  // Leaving the game ends it, and so does typing the solution, but nothing else does.
+  claim @is_over == (old @is_over or is_leaving(line) or @is_solved_by(line))
 
+  proof start_of_a_guess(line, @puzzle.hidden)
   command = line.lower_ascii()
   match command.words().list() {
     ["help"] | ["?"] => help
