@@ -59,7 +59,8 @@ puzzle and giving all of its hints took under 3 ms in the slowest of 1,500 runs.
   ends than it allows. The hidden tasks have different periods, and none of their work is dropped.
   That the program's levels have the numbers in the table above is only tested.
 - A guess is read as the letters and numbers that were typed. It's accepted for judging if, and only
-  if, it's within the ranges and names no task twice. Which reason a refusal gives is only tested.
+  if, it's within the ranges and names no task twice. The reason that's chosen for a refusal is true
+  of the line. Putting it into words is only tested.
 - The solution is accepted, and its top ranks are never refused. Any other full answer within the
   ranges is given a visible tick at which its schedule differs from the hidden one. A guess that's
   given a tick gets the earliest that rules it out.

@@ -18,10 +18,43 @@ pub spec fn spells(words: [List<u8>], top: [Task]) -> Bool {
 }
 
 pub spec fn spells_task(letter: [u8], period: [u8], cost: [u8], task: Task) -> Bool {
-  letter.size == 1
-    and letter[0] == "ABCDE"[task.name]
-    and parsed_int(period) == task.period
-    and parsed_int(cost) == task.cost
+  names(letter, task.name) and parsed_int(period) == task.period and parsed_int(cost) == task.cost
+}
+
+pub spec fn names(letter: [u8], name: Name) -> Bool {
+  letter.size == 1 and letter[0] == "ABCDE"[name]
+}
+
+// True if the words really have the fault that the players are told of.
+pub spec fn has_problem(words: [List<u8>], ranges: Ranges, problem: Problem) -> Bool {
+  if problem == :unreadable and (words.size == 0 or words.size % 3 != 0) { return true }
+  any place in 0..words.size / 3 {
+    (letter, period, cost) = (words[3 * place], words[3 * place + 1], words[3 * place + 2])
+    if problem is :repeated(name) {
+      names(letter, name) and any above in 0..place { names(words[3 * above], name) }
+    } else {
+      task_has_problem(letter, period, cost, ranges, problem)
+    }
+  }
+}
+
+pub spec fn task_has_problem(
+  letter: [u8],
+  period: [u8],
+  cost: [u8],
+  ranges: Ranges,
+  problem: Problem,
+) -> Bool {
+  if letter.size != 1 or not letter[0].is_letter() { return problem == :unreadable }
+  typed_period = parsed_int(period) else return problem == :unreadable
+  typed_cost = parsed_int(cost) else return problem == :unreadable
+  match problem {
+    :unknown_task => every name in 0..ranges.task_count { not names(letter, name) }
+    :bad_period(name) =>
+      names(letter, name) and not (ranges.min_period <= typed_period <= ranges.max_period)
+    :bad_cost(name) => names(letter, name) and not (1 <= typed_cost <= ranges.max_cost)
+    :unreadable | :repeated(_) => false
+  }
 }
 
 // Reads a line such as "B 7 2, A 10 3", which gives each task's letter, period and cost, from rank
@@ -33,6 +66,8 @@ pub fn parse(line: Str, ranges: Ranges) -> List<Task> {
   claim every top: List<Task> {
     if ranges.allow(top) and spells(typed_words(line), top) { succeeds }
   }
+
+  claim if fails problem { has_problem(typed_words(line), ranges, problem) }
 
   spaced = line.upper_ascii().replace(",", " ")
   words = spaced.words().list()
@@ -78,6 +113,14 @@ fn parse_task(words: [Str], ranges: Ranges) -> Task {
         and spells_task(words[0], words[1], words[2], task)
         and ranges.include(task) {
       succeeds
+    }
+  }
+
+  claim if fails problem {
+    if words.size == 3 {
+      task_has_problem(words[0], words[1], words[2], ranges, problem)
+    } else {
+      problem == :unreadable
     }
   }
 
