@@ -76,7 +76,10 @@ puzzle and giving all of its hints took under 3 ms in the slowest of 1,500 runs.
 
 A new puzzle is checked as it's made, for one solution, for most ticks hidden and for the rules of
 its level and its tasks, and other tasks are drawn if it fails. It's those checks, with the solver
-behind them, that are proved. The proofs cover the calls that return, and don't rule out a panic.
+behind them, that are proved.
+
+No index or number ever goes out of range. The proofs don't rule out the five `panic` calls that are
+written in the code, or running out of stack or memory.
 
 ## What's only tested
 

@@ -24,6 +24,7 @@ pub const help = """
 const hints_per_rank = 2 * Question.all.size
 
 pub type Game { puzzle: Puzzle, next_hint: Size = 0, pub readonly is_over: Bool = false }
+  claim @next_hint <= @puzzle.board.ranges.task_count * hints_per_rank
 
 pub fn Game.new(puzzle: Puzzle) -> Game { Game { puzzle } }
 

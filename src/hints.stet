@@ -98,6 +98,10 @@ fn wrong_tops(ranges: Ranges, above: [Task], right: Task, question: Question) ->
       and first_difference(top[above.size], right) == question
   }
 
+  claim if ranges.allow(above) {
+    every top in result { ranges.allow(top) }
+  }
+
   all_tasks(ranges)
     .filter(
       task => above.all(other => other.name != task.name)
@@ -107,9 +111,7 @@ fn wrong_tops(ranges: Ranges, above: [Task], right: Task, question: Question) ->
 }
 
 fn all_tasks(ranges: Ranges) -> List<Task> {
-  claim every task: Task {
-    if ranges.include(task) { result.has(task) }
-  }
+  claim every task: Task { result.has(task) == ranges.include(task) }
 
   var tasks = List<Task>()
   for name in 0..ranges.task_count {
@@ -158,6 +160,10 @@ spec fn fits_any(board: Board, tops: [List<Task>]) -> Bool {
 
 // Returns none if one of them leads to a solution, or they take more than max_steps between them.
 fn steps_to_rule_out(board: Board, tops: [List<Task>], max_steps: Int) -> Int? {
+  proved require every top in tops {
+    top.size <= board.ranges.task_count and board.ranges.allow(top)
+  }
+
   claim if result is not none { rules_out_all(board, tops) }
   claim if result is some(steps) {
     0 <= steps <= max(max_steps, 0) and (steps > 0) == fits_any(board, tops)

@@ -1,4 +1,6 @@
 // guess-tasks [--level LEVEL] [NUMBER]
+must only panic explicitly
+
 import cli
 import io
 import ./game { Game }

@@ -135,6 +135,7 @@ fn is_fair(board: Board, level: Level) -> Bool {
 }
 
 fn invent_tasks(ranges: Ranges, edit rng: random.Rng) -> List<Task> {
+  require ranges.min_period <= ranges.max_period
   claim result.all_distinct(task => task.period) and schedule.drops_no_work(result)
 
   loop {
