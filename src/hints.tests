@@ -45,3 +45,25 @@ test "a hint cites only visible ticks, and they settle it" (level: Level, number
 test "the last rank's task follows from the others, with no ticks" {
   expect find(Puzzle.new(:easy, 7), 2, :name).evidence == 0
 }
+
+// The claims on `find` would allow a hint that always cited every visible tick.
+test "a hint cites no tick that it could do without" (level: Level, number: u64, pick: u8) {
+  chosen = Puzzle.new(level, number)
+  (ranges, solution) = (chosen.board.ranges, chosen.solve())
+  index = Int(pick) % (3 * solution.size)
+  hint = find(chosen, index / 3, Question.all[index % 3])
+  cited = chosen.board.clues.hiding(~hint.evidence)
+
+  // A player tries each wrong choice, and the next rank below any that fits.
+  wrong = model.one_rank_more(ranges, solution[..index / 3]).filter(
+    top => facts(top)[..index] == facts(solution)[..index]
+      and facts(top)[index] != facts(solution)[index]
+  )
+  dead_ends = wrong.flat_map(top => model.fitting_tops(ranges, cited.slots(), top))
+  tried = wrong + dead_ends.flat_map(top => model.one_rank_more(ranges, top))
+
+  for tick in schedule.list_ticks(hint.evidence) {
+    others = cited.hiding(only(tick)).slots()
+    expect tried.any(top => not dead_ends.has(top) and model.first_conflict(others, top) is none)
+  }
+}
