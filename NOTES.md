@@ -24,4 +24,5 @@
 - After the last hint about rank N, `hint N` starts that rank's hints again.
 - When input isn't a terminal, there's no prompt or list of commands.
 - The exit code is 0 whether or not the puzzle is solved, 1 if input can't be read, and 2 for a bad
-  command line.
+  command line. If output can't be written it's 101, or 141 for a closed pipe, or 1 if it was the
+  prompt that failed.

@@ -22,3 +22,9 @@ status=0
 "$PROGRAM" 7 < . > sheet 2> complaint || status=$?
 [ "$status" -eq 1 ]
 grep -q '^guess-tasks: ' complaint
+
+# A sheet that can't be written is reported too, and isn't taken for a success.
+status=0
+"$PROGRAM" 7 < /dev/null >&- 2> complaint || status=$?
+[ "$status" -eq 101 ]
+grep -q 'standard output' complaint
