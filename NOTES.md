@@ -17,7 +17,8 @@
 ## Other rules
 - A guess that's out of range or names a task twice isn't an answer. It's told which rule it breaks,
   and gets no tick.
-- A wrong guess is given the earliest visible tick that rules it out. There's no limit on guesses.
+- Top ranks are judged only on the tasks that they list, and not on whether they leave room for the
+  others. There's no limit on guesses.
 - Top ranks that fit the visible ticks may still be wrong, except in an easy puzzle.
 - The hidden tasks have different periods, and none of their work is dropped. Players aren't told
   this, so no hint relies on it, and the solution is the only one even without it.

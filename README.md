@@ -63,7 +63,7 @@ puzzle and giving all of its hints took under 3 ms in the slowest of 1,500 runs.
   of the line. Putting it into words is only tested.
 - The solution is accepted, and its top ranks are never refused. Any other full answer within the
   ranges is given a visible tick at which its schedule differs from the hidden one. A guess that's
-  given a tick gets the earliest that rules it out.
+  given a tick gets the earliest at which it's wrong about one of the tasks that it lists.
 - Typing the solution, `give up` or `quit` ends the game, and no other line does.
 - The task that a hint is about is the true one for its rank. The ticks that it cites are visible,
   and with the facts that come before it, they rule out every other answer to its question. It's

@@ -83,7 +83,7 @@ pub fn solutions(ranges: Ranges, clues: [Slot]) -> List<List<Task>> {
   all_answers(ranges).filter(answer => fits(clues, answer))
 }
 
-// Returns the earliest visible tick that no choice of lower ranks could explain.
+// Returns the earliest visible tick at which `top` is wrong about one of its own tasks.
 pub fn first_conflict(clues: [Slot], top: [Task]) -> Int? {
   for tick, slot in run(top) {
     clue = clues[tick]

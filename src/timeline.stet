@@ -107,7 +107,7 @@ pub fn Timeline.conflicts(self, name: Name, ticks: Ticks) -> Ticks {
   (ticks & @shown) ^ @runs[name]
 }
 
-// Returns the earliest shown tick that rules out these tasks as the top ranks.
+// Returns the earliest shown tick at which these top ranks are wrong about one of their own tasks.
 pub fn Timeline.first_conflict(self, top: [Task]) -> Tick? {
   claim (result is none) == @allows(top)
   claim if result is some(tick) { @is_first_to_rule_out(top, tick) }
