@@ -2,8 +2,20 @@
 
 ## Open questions
 - SPEC.md doesn't say what happens to a job that's unfinished when its task's next period starts.
-  Here the rest of it is dropped. The hidden tasks never need that rule, but a player's answer may.
+  Here the rest of it is dropped. The hidden tasks never need that rule, but a player's answer may. If
+  the work carried over instead, 4% of easy puzzles and 10% of hard ones would have other solutions.
 - SPEC.md doesn't say when tasks first start. Here they all start at tick 0.
+- May a hint build on ranks that the players skipped? Here it does, since they follow from the
+  visible ticks. So skipping to the last rank names its task at once, with no ticks to study first.
+  It could say "It's the task that's left over" first.
+- Should a medium or hard puzzle always have a dead end? Here 44% and 9% have none. Requiring one
+  would change which puzzle those numbers give.
+- Should a hint always narrow things down? In 1 hard puzzle in 200, such as 31, one cites every
+  visible tick, since without any of them there'd be more to try. It could just give its answer.
+- Should the example in `help` never be a solution? It solves about 1 easy puzzle in 12,000, such as
+  4506. An example with two equal periods would solve none.
+- Should `guess-tasks 7 > sheet` just print the puzzle? Here it waits for the keyboard, with its
+  prompt in the file, until Ctrl-D. That lets a group play through `| tee`.
 
 ## Rules that must always hold
 1. Every puzzle has exactly one solution within its stated ranges.

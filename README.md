@@ -78,8 +78,8 @@ A new puzzle is checked as it's made, for one solution, for most ticks hidden an
 its level and its tasks, and other tasks are drawn if it fails. It's those checks, with the solver
 behind them, that are proved.
 
-No index or number ever goes out of range. The proofs don't rule out the five `panic` calls that are
-written in the code, or running out of stack or memory.
+No index or number in the game's own code goes out of range. The proofs don't rule out the five
+`panic` calls that are written there, a panic in a library, or running out of stack or memory.
 
 ## What's only tested
 
@@ -88,6 +88,6 @@ written in the code, or running out of stack or memory.
   ruler, the list of clues, the solution's chart, the replies to wrong guesses, and every hint.
 - The order of the hints, the commands, the prompt and the exit codes.
 - That a level and a number always give the same puzzle. The first 200 of each level are pinned.
-- That a level isn't easier than it says: some of its puzzles reach both of its limits. A single
-  puzzle may have fewer dead ends, or none.
+- That some of a level's puzzles reach both of its limits. Most medium and hard ones have fewer dead
+  ends, or none.
 - That a puzzle and a hint are always found, and quickly. A script times 500 hard sittings.
