@@ -2,8 +2,8 @@
 
 ## Open questions
 - SPEC.md doesn't say what happens to a job that's unfinished when its task's next period starts.
-  Here the rest of it is dropped. The hidden tasks never need that rule, but a player's answer may. If
-  the work carried over instead, 4% of easy puzzles and 10% of hard ones would have other solutions.
+  Here the rest of it is dropped. The hidden tasks never need that rule, but a player's answer may.
+  If work carried over instead, 4% of easy puzzles and 10% of hard ones would have other solutions.
 - SPEC.md doesn't say when tasks first start. Here they all start at tick 0.
 - May a hint build on ranks that the players skipped? Here it does, since they follow from the
   visible ticks. So skipping to the last rank names its task at once, with no ticks to study first.
