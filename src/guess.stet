@@ -139,7 +139,7 @@ fn parse_task(words: [Str], ranges: Ranges) -> Task {
 }
 
 // Returns none for a number that no range includes, however many digits it has.
-fn parse_length(word: Str) -> Length? {
+pub fn parse_length(word: Str) -> Length? {
   number = word.parse_int() catch e {
     match e {
       :malformed => fail Problem.unreadable

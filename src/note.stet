@@ -1,0 +1,77 @@
+// A note says what one task's rank, period or cost may be.
+import ./guess
+import ./schedule { Length, Name, Task }
+import ./solver { Ranges }
+
+pub type Field = rank | period | cost
+
+// A set of ranks, periods or costs, in which the value v is bit v - 1.
+pub type Values = u64
+
+pub fn only(value: Length) -> Values { u64(1) << (value - 1) }
+
+pub fn has(values: Values, value: Length) -> Bool { (values >> (value - 1)) & 1 == 1 }
+
+pub fn list_values(values: Values) -> List<Int> { schedule.list_ticks(values).map(bit => bit + 1) }
+
+pub fn Field.lowest(self, ranges: Ranges) -> Length {
+  if self == :period { ranges.min_period } else { 1 }
+}
+
+pub fn Field.highest(self, ranges: Ranges) -> Length {
+  match self {
+    :rank => ranges.task_count
+    :period => ranges.max_period
+    :cost => ranges.max_cost
+  }
+}
+
+// The task's field is one of the values, or none of them if the note is negated.
+pub data Note { name: Name, field: Field, values: Values, is_negated: Bool = false }
+
+pub type Refusal = malformed | unknown_task | out_of_range(Name, Field)
+
+// True if the line is meant as a note, whether or not it's well formed.
+pub fn is_note(line: Str) -> Bool {
+  line.upper_ascii().replace(",", " ").words().first() == "NOTE"
+}
+
+// Reads a line such as "note B period not 6 9".
+pub fn parse(line: Str, ranges: Ranges) -> Note {
+  spaced = line.upper_ascii().replace(",", " ")
+  words = spaced.words().list()
+  ["NOTE", letter, field_word, fourth, ..] = words else fail Refusal.malformed
+  if letter.size != 1 or not letter[0].is_letter() { fail Refusal.malformed }
+  field = parse_field(field_word) else fail Refusal.malformed
+  is_negated = fourth == "NOT"
+  numbers = words[3 + Int(is_negated)..]
+  if numbers.is_empty() { fail Refusal.malformed }
+  typed_values = parse_values(numbers, field.lowest(ranges), field.highest(ranges))
+
+  name = Int(letter[0]) - 'A'
+  if not (0 <= name < ranges.task_count) { fail Refusal.unknown_task }
+  values = typed_values else fail Refusal.out_of_range(name, field)
+  Note { name, field, values, is_negated }
+}
+
+table parse_field(word: Str) -> Field? {
+  "RANK"   => :rank
+  "PERIOD" => :period
+  "COST"   => :cost
+  else     => none
+}
+
+// Returns none if they're all numbers, but one is out of range.
+fn parse_values(words: [Str], lowest: Length, highest: Length) -> Values? {
+  var values: Values = 0, are_in_range = true
+  for word in words {
+    number = guess.parse_length(word) catch _ { fail Refusal.malformed }
+    if number is some(value) and lowest <= value <= highest {
+      values |= only(value)
+    } else {
+      are_in_range = false
+    }
+  }
+
+  if are_in_range { values } else { none }
+}
