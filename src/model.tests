@@ -1,5 +1,6 @@
 // The game's rules, written slowly and plainly. This shares only types with the real code.
 import random
+import ./note { Field, Note }
 import ./schedule { Task }
 import ./solver { Ranges }
 import ./timeline { Slot }
@@ -101,6 +102,43 @@ pub fn fitting_tops(ranges: Ranges, clues: [Slot], top: [Task]) -> List<List<Tas
   var tops: List<List<Task>> = [top]
   for longer in one_rank_more(ranges, top) { tops.append(fitting_tops(ranges, clues, longer)) }
   tops
+}
+
+pub fn value_of(answer: [Task], name: Int, field: Field) -> Int {
+  place = answer.find_where(task => task.name == name) else panic("an answer has every task")
+  match field {
+    :rank => place + 1
+    :period => answer[place].period
+    :cost => answer[place].cost
+  }
+}
+
+pub fn all_values(ranges: Ranges, field: Field) -> List<Int> {
+  (low, high): (Int, Int) = match field {
+    :rank => (1, ranges.task_count)
+    :period => (ranges.min_period, ranges.max_period)
+    :cost => (1, ranges.max_cost)
+  }
+
+  List.filled_by(high - low + 1, at => low + at)
+}
+
+pub fn lists(noted: Note, value: Int) -> Bool { noted.values & (u64(1) << (value - 1)) != 0 }
+
+// True if no note is false of one of the tasks that are listed.
+pub fn obeys(top: [Task], notes: [Note]) -> Bool {
+  notes.all(
+    noted => top.all(task => task.name != noted.name)
+      or lists(noted, value_of(top, noted.name, noted.field)) != noted.is_negated
+  )
+}
+
+pub fn random_note(edit rng: random.Rng, ranges: Ranges) -> Note {
+  field = Field.all[rng.below(3)]
+  var in_range = all_values(ranges, field), values: u64 = 0
+  rng.shuffle(edit in_range)
+  for value in in_range[..rng.between(1, in_range.size)] { values |= u64(1) << (value - 1) }
+  Note { name: rng.below(ranges.task_count), field, values, is_negated: rng.below(2) == 0 }
 }
 
 test "going down the ranks finds the same solutions as trying every answer" (seed: u64) {
