@@ -14,7 +14,7 @@ test "it finds an answer just when one fits the clues and obeys the notes" (seed
   var choices = Choices.new(), answers = model.solutions(small, clues.slots())
   while choices.find_answer(Board { ranges: small, clues }) is some(found) {
     expect answers.has(found)
-    noted = model.random_note(edit rng, small)
+    noted = model.random_note(edit rng, small, Field.all)
     choices = choices.obeying(noted)
     answers.retain(answer => model.obeys(answer, [noted]))
   }

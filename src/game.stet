@@ -1,6 +1,8 @@
 // A sitting with one puzzle: a reply for each line that the players type.
 import ./guess { Problem }
 import ./hints { Hint, Question }
+import ./note { Refusal }
+import ./notebook { Notebook }
 import ./puzzle { Puzzle }
 import ./schedule { Task, Tick }
 import ./solver { Board, Ranges }
@@ -18,15 +20,27 @@ pub const help = """
     show      to see the puzzle again
     give up   to see the solution
     quit      to leave without seeing it
+  To keep notes of what you've worked out, type
+    note B period 6 9    to say that it's 6 or 9, and likewise for cost or rank
+    note B cost not 1 2  to cross values off
+    erase 2              to remove note 2
+    notes                to list your notes, and the values that they leave
   """
 
 // Each question gets two hints: where to look, and then the answer.
 const hints_per_rank = 2 * Question.all.size
 
-pub type Game { puzzle: Puzzle, next_hint: Size = 0, pub readonly is_over: Bool = false }
+pub type Game {
+  puzzle: Puzzle,
+  notes: Notebook,
+  next_hint: Size = 0,
+  pub readonly is_over: Bool = false,
+}
   claim @next_hint <= @puzzle.board.ranges.task_count * hints_per_rank
 
-pub fn Game.new(puzzle: Puzzle) -> Game { Game { puzzle } }
+pub fn Game.new(puzzle: Puzzle) -> Game {
+  Game { puzzle, notes: Notebook.new(puzzle.board.ranges) }
+}
 
 pub fn Game.show(self) -> Text {
   "{view.rules(@puzzle.board.ranges)}\n\n{view.clues(@puzzle.board)}"
@@ -49,14 +63,18 @@ pub fn Game.reply(edit self, line: Str) -> Text {
 
   proof start_of_a_guess(line, @puzzle.hidden)
   command = line.lower_ascii()
-  match command.words().list() {
+  words = command.words().list()
+  match words {
     ["help"] | ["?"] => help
     ["show"] => @show()
     ["hint"] => @hint()
     ["hint", rank] => @hint_about(rank)
+    ["notes"] => view.notes(@notes)
+    ["erase", ..] => erase_note(edit @notes, words[1..])
     ["give", "up"] =>
       @end("Here's the solution.\n\n{view.solution(@puzzle.board, @puzzle.solve())}")
     ["quit"] => @end("Goodbye.")
+    _ if note.is_note(line) => take_note(edit @notes, line)
     else => @check(line) catch problem { explain_problem(problem, @puzzle.board.ranges) }
   }
 }
@@ -98,12 +116,29 @@ fn Game.hint_about(edit self, word: Str) -> Text {
     return @hint()
   }
 
-  "The ranks are 1 to {count}."
+  explain_ranks(@puzzle.board.ranges)
 }
 
 fn Game.end(edit self, take farewell: Text) -> Text {
   @is_over = true
   farewell
+}
+
+fn take_note(edit notes: Notebook, line: Str) -> Text {
+  noted = note.parse(line, notes.ranges) catch refusal {
+    return explain_refusal(refusal, notes.ranges)
+  }
+
+  entry = notes.add(noted) else return "That would leave no possible answer."
+  view.note_line(entry)
+}
+
+fn erase_note(edit notes: Notebook, words: [Str]) -> Text {
+  if words is [word] and word.to_int() is some(number) {
+    if notes.erase(number) { return "Erased note {number}." }
+  }
+
+  "There's no such note."
 }
 
 fn where_to_look(hint: Hint, rank: Int, question: Question) -> Text {
@@ -152,3 +187,15 @@ fn explain_problem(problem: Problem, ranges: Ranges) -> Text {
     :bad_cost(name) => "{letter(name)}'s cost has to be from 1 to {ranges.max_cost}."
   }
 }
+
+fn explain_refusal(refusal: Refusal, ranges: Ranges) -> Text {
+  match refusal {
+    :malformed => "Write a note like this: note B period 6 9"
+    :unknown_task => explain_problem(:unknown_task, ranges)
+    :out_of_range(_, :rank) => explain_ranks(ranges)
+    :out_of_range(name, :period) => explain_problem(:bad_period(name), ranges)
+    :out_of_range(name, :cost) => explain_problem(:bad_cost(name), ranges)
+  }
+}
+
+fn explain_ranks(ranges: Ranges) -> Text { "The ranks are 1 to {ranges.task_count}." }

@@ -1,6 +1,7 @@
 // These tests play generated puzzles of every level, and check what's printed against the model.
 import random
 import ./model
+import ./note { Field, Note }
 import ./puzzle { Level }
 import ./reader
 import ./timeline { Slot }
@@ -227,4 +228,72 @@ test "after a rank's last hint, asking for that rank starts it again" {
   first = sitting.reply("hint {rank}")
   for _ in 1..(if rank == 5 { 5 } else { 6 }) { expect sitting.reply("hint {rank}") != first }
   expect sitting.reply("hint {rank}") == first
+}
+
+fn expected_table(ranges: Ranges, notes: [Note]) -> List<Text> {
+  List.filled_by(ranges.task_count, name => {
+    [ranks, periods, costs] = [Field.rank, Field.period, Field.cost].map(
+      field => model.possible(ranges, notes, name, field).map(value => "{value}").join(" ")
+    ) else panic("there are three fields")
+    "  {reader.letter(name)}  rank {ranks}; period {periods}; cost {costs}"
+  })
+}
+
+// The model is never told the puzzle, so the replies can't depend on it.
+test "notes are kept, refused, erased and listed as the model says" (number: u64, seed: u64) {
+  level = each(Level.all)
+  ranges = level.ranges()
+  var sitting = Game.new(Puzzle.new(level, number)), rng = random.new(seed)
+  var notes = List<Note>(), shown = List<(Int, Text)>(), taken = 0
+  for _ in 0..12 {
+    // Half are about ranks, since those affect each other.
+    noted = model.random_note(edit rng, ranges, [:rank, :rank, :period, :cost])
+    reply = sitting.reply(reader.typed_note(noted, ranges))
+    if model.possible(ranges, notes + [noted], noted.name, noted.field).is_empty() {
+      expect reply == "That would leave no possible answer."
+    } else {
+      taken += 1
+      verb = if noted.is_negated { "isn't" } else { "is" }
+      start = "Note {taken}: {reader.letter(noted.name)}'s {noted.field.name} {verb} "
+      expect reader.numbers(reader.line_after(reply, start))
+        == model.all_values(ranges, noted.field).filter(value => model.lists(noted, value))
+      notes.push(noted)
+      shown.push((taken, reply))
+    }
+
+    erased = rng.below(16)
+    if shown.find_where(line => line.0 == erased) is some(at) {
+      expect sitting.reply("erase {erased}") == "Erased note {erased}."
+      _ = notes.remove(at)
+      _ = shown.remove(at)
+    } else {
+      expect sitting.reply("erase {erased}") == "There's no such note."
+    }
+  }
+
+  listed = if notes.is_empty() {
+    "You have no notes."
+  } else {
+    shown.map(line => line.1).join("\n")
+  }
+
+  expect sitting.reply("notes") == "{listed}\n{expected_table(ranges, notes).join("\n")}"
+}
+
+test "erase takes one note's number, and nothing else" {
+  var sitting = Game.new(Puzzle.new(:easy, 7))
+  _ = sitting.reply("note A cost 1")
+  rest = each("", "0", "2", "-1", "one", "1 1", "note 1", "99999999999999999999")
+  expect sitting.reply("erase {rest}") == "There's no such note."
+  expect sitting.reply(" ERASE  1 ") == "Erased note 1."
+}
+
+test "hints and guesses add no notes, and a false note doesn't affect a guess" {
+  var plain = Game.new(Puzzle.new(:easy, 7)), noting = Game.new(Puzzle.new(:easy, 7))
+  _ = noting.reply("note B period not 9")
+  listed = noting.reply("notes")
+  for line in ["hint 1", "hint 1", "show", "B 9 3", "B 8 3", "B 9 3, C 10 3, A 8 1"] {
+    expect noting.reply(line) == plain.reply(line)
+    expect noting.reply("notes") == listed
+  }
 }

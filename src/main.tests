@@ -44,7 +44,9 @@ test "a mistake in typing doesn't end the game" with scenarios {
 test "show repeats the puzzle, and help lists the commands" with scenarios {
   with_tool(() => {
     expect run_command("7").stdout == "Guess the Task Set: easy puzzle 7\n\n{replies("show")}"
-    expect replies("help").contains("give up")
+    for command in ["give up", "note B", "erase 2", "notes "] {
+      expect replies("help").contains("\n  {command}")
+    }
   })
 }
 
@@ -169,4 +171,60 @@ test "a level and a number always give the same puzzle" with scenarios {
     expect line_after(run_command("-l hard {last}").stdout, "shown  ")
       == ".BDA...... ...-.D..E. .....A.... ....B.C..E .......E.. .......... C..."
   })
+}
+
+// Types the lines that start with "> ", and expects each to get just the lines below it.
+fn check_sitting(arguments: Str, transcript: Str) {
+  var input = "", output = ""
+  for turn in transcript.trim_prefix("> ").split_text("\n> ") {
+    (line, some(reply)) = turn.cut('\n') else panic("each line gets a reply")
+    input.add("{line}\n")
+    output.add("{reply}\n\n")
+  }
+
+  with_tool(() => {
+    sheet = run_command(arguments).stdout
+    expect run_command(arguments, input: input)
+      == CommandResult { exit_code: 0, stdout: sheet + output }
+  })
+}
+
+test "a refused note is told why, and changes nothing" with scenarios {
+  check_sitting(
+    "7",
+    """
+      > note D cost 9
+      The tasks are A to C.
+      > note B period 9 11
+      B's period has to be from 4 to 10.
+      > note B cost not 4
+      B's cost has to be from 1 to 3.
+      > note B rank 0
+      The ranks are 1 to 3.
+      > note B period
+      Write a note like this: note B period 6 9
+      > note B 9 3
+      Write a note like this: note B period 6 9
+      > note B cost not 1 2 3
+      That would leave no possible answer.
+      > note B rank 2
+      Note 1: B's rank is 2.
+      > note C rank 2
+      That would leave no possible answer.
+      > note B rank not 2
+      That would leave no possible answer.
+      > note C rank 1
+      Note 2: C's rank is 1.
+      > erase
+      There's no such note.
+      > erase two
+      There's no such note.
+      > notes
+      Note 1: B's rank is 2.
+      Note 2: C's rank is 1.
+        A  rank 3; period 4 5 6 7 8 9 10; cost 1 2 3
+        B  rank 2; period 4 5 6 7 8 9 10; cost 1 2 3
+        C  rank 1; period 4 5 6 7 8 9 10; cost 1 2 3
+      """,
+  )
 }

@@ -133,8 +133,22 @@ pub fn obeys(top: [Task], notes: [Note]) -> Bool {
   )
 }
 
-pub fn random_note(edit rng: random.Rng, ranges: Ranges) -> Note {
-  field = Field.all[rng.below(3)]
+// Lists the values that some answer has while it obeys the notes. A note is about one field, and
+// only the ranks depend on each other, so this tries every order but not every answer.
+pub fn possible(ranges: Ranges, notes: [Note], name: Int, field: Field) -> List<Int> {
+  relevant = notes.filter(noted => noted.field == field)
+  if field != :rank {
+    return all_values(ranges, field)
+      .filter(value => obeys([Task { name, period: value, cost: value }], relevant))
+  }
+
+  orders = all_answers(Ranges { ..ranges, max_period: ranges.min_period, max_cost: 1 })
+    .filter(order => obeys(order, relevant))
+  all_values(ranges, field).filter(rank => orders.any(order => order[rank - 1].name == name))
+}
+
+pub fn random_note(edit rng: random.Rng, ranges: Ranges, fields: [Field]) -> Note {
+  field = fields[rng.below(fields.size)]
   var in_range = all_values(ranges, field), values: u64 = 0
   rng.shuffle(edit in_range)
   for value in in_range[..rng.between(1, in_range.size)] { values |= u64(1) << (value - 1) }

@@ -1,4 +1,6 @@
 // Reads what the game prints, as a player would. This shares only types with the real code.
+import ./model
+import ./note { Note }
 import ./schedule { Task }
 import ./solver { Ranges }
 import ./timeline { Slot }
@@ -10,6 +12,16 @@ pub fn letter(name: Int) -> Text { letters[name..name + 1] }
 // Writes a guess as a player would type it.
 pub fn typed(tasks: [Task]) -> Text {
   tasks.map(task => "{letter(task.name)} {task.period} {task.cost}").join(", ")
+}
+
+pub fn typed_note(noted: Note, limits: Ranges) -> Text {
+  var line = "note {letter(noted.name)} {noted.field.name}"
+  if noted.is_negated { line.add(" not") }
+  for value in model.all_values(limits, noted.field) {
+    if model.lists(noted, value) { line.add(" {value}") }
+  }
+
+  line
 }
 
 pub fn line_after(output: Str, prefix: Str) -> Text {

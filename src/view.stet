@@ -1,10 +1,14 @@
 // Draws puzzles as plain text that fits in 80 columns.
+import ./note { Field, Values }
+import ./notebook { Entry, Notebook }
 import ./schedule { Name, Task, Tick, Ticks, tick_count }
 import ./solver { Board, Ranges }
 import ./timeline { Slot, Timeline }
 
 const label_width = 7
 const group_size = 10
+
+pub const no_notes = "You have no notes."
 
 pub fn letter(name: Name) -> Char {
   claim result == Char("ABCDE"[name])
@@ -86,6 +90,25 @@ pub fn solution(board: Board, tasks: [Task]) -> Text {
   lines.join("\n")
 }
 
+// Lists the notes, and then the values that they leave for each task.
+pub fn notes(book: Notebook) -> Text {
+  var lines = book.entries.map(entry => note_line(entry))
+  if lines.is_empty() { lines.push(no_notes) }
+  for name in 0..book.ranges.task_count {
+    cells = Field.all.map(field => "{field.name} {numerals(book.possible(name, field)).join(" ")}")
+    lines.push("  {letter(name)}  {cells.join("; ")}")
+  }
+
+  lines.join("\n")
+}
+
+pub fn note_line(entry: Entry) -> Text {
+  noted = entry.note
+  verb = if noted.is_negated { "isn't" } else { "is" }
+  values = series(numerals(noted.values), "or")
+  "Note {entry.number}: {letter(noted.name)}'s {noted.field.name} {verb} {values}."
+}
+
 fn ruler() -> Text {
   var tens = "tick".pad_end(label_width)
   for tick in 0..tick_count by group_size { tens.add("{tick}".pad_end(group_size + 1)) }
@@ -132,9 +155,16 @@ fn symbol(slot: Slot) -> Char {
 
 // Returns a phrase such as "ticks 3, 17 and 20".
 pub fn tick_list(ticks: Ticks) -> Text {
-  var numbers = schedule.list_ticks(ticks).map(tick => "{tick}")
-  last = numbers.pop() else panic("there are no ticks to list")
-  if numbers.is_empty() { "tick {last}" } else { "ticks {numbers.join(", ")} and {last}" }
+  numbers = schedule.list_ticks(ticks).map(tick => "{tick}")
+  noun = if numbers.size == 1 { "tick" } else { "ticks" }
+  "{noun} {series(numbers, "and")}"
+}
+
+fn numerals(values: Values) -> List<Text> { note.list_values(values).map(value => "{value}") }
+
+fn series(take items: List<Text>, conjunction: Str) -> Text {
+  last = items.pop() else panic("there's nothing to list")
+  if items.is_empty() { last } else { "{items.join(", ")} {conjunction} {last}" }
 }
 
 expect tick_list(0b100) == "tick 2"
