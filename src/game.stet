@@ -1,6 +1,7 @@
 // A sitting with one puzzle: a reply for each line that the players type.
 import ./guess { Problem }
 import ./hints { Hint, Question }
+import ./mistakes
 import ./note { Refusal }
 import ./notebook { Notebook }
 import ./puzzle { Puzzle }
@@ -25,6 +26,7 @@ pub const help = """
     note B cost not 1 2  to cross values off
     erase 2              to remove note 2
     notes                to list your notes, and the values that they leave
+    check                to find your first wrong note, and ticks that show it
   """
 
 // Each question gets two hints: where to look, and then the answer.
@@ -71,6 +73,7 @@ pub fn Game.reply(edit self, line: Str) -> Text {
     ["hint", rank] => @hint_about(rank)
     ["notes"] => view.notes(@notes)
     ["erase", ..] => erase_note(edit @notes, words[1..])
+    ["check"] => @check_notes()
     ["give", "up"] =>
       @end("Here's the solution.\n\n{view.solution(@puzzle.board, @puzzle.solve())}")
     ["quit"] => @end("Goodbye.")
@@ -90,6 +93,17 @@ fn Game.check(edit self, line: Str) -> Text {
     :fits_so_far => "{view.comparison(board, tasks)}\nNo visible tick contradicts that so far. Now try to add rank {tasks.size + 1}."
     :contradicts(tick) => "{view.comparison(board, tasks)}\n{view.pointer(tick)}\n{explain_conflict(board, tasks, tick)}"
   }
+}
+
+fn Game.check_notes(self) -> Text {
+  if @notes.entries.is_empty() { return view.no_notes }
+  @correction() else "Your notes are all true."
+}
+
+// Returns none if no note is false.
+fn Game.correction(self) -> Text? {
+  mistake = try mistakes.find(@puzzle, @notes.entries)
+  "Note {@notes.entries[mistake.at].number} is wrong. Study {view.tick_list(mistake.evidence)}."
 }
 
 fn Game.hint(edit self) -> Text {

@@ -297,3 +297,55 @@ test "hints and guesses add no notes, and a false note doesn't affect a guess" {
     expect noting.reply("notes") == listed
   }
 }
+
+// Checks a reply that should blame the last of the notes.
+fn check_correction(reply: Str, sheet: Str, notes: [Note]) {
+  clues = reader.timeline(sheet, "shown")
+  visible = List.filled_by(64, tick => tick).filter(tick => clues[tick] != :hidden)
+  ticks = reader.numbers(reader.line_after(reply, "Note {notes.size} is wrong. Study tick"))
+  if visible.first_where(tick => is_enough([tick], sheet, notes)) is some(earliest) {
+    expect ticks == [earliest]
+    return
+  }
+
+  expect ticks.is_sorted() and ticks.all(tick => visible.has(tick))
+  expect is_enough(ticks, sheet, notes)
+  for spared in ticks {
+    expect not is_enough(ticks.filter(tick => tick != spared), sheet, notes)
+  }
+}
+
+fn is_enough(ticks: [Int], sheet: Str, notes: [Note]) -> Bool {
+  clues = reader.timeline(sheet, "shown")
+  cited = List.filled_by(64, tick => if ticks.has(tick) { clues[tick] } else { Slot.hidden })
+  not model.has_answer(reader.ranges(sheet), cited, notes, [])
+}
+
+// The larger levels get more true notes first, since the model has to try all that they leave.
+test "check passes true notes, and shows up the first false one" (number: u64, seed: u64) {
+  (level, min_true_notes) = each((Level.easy, 0), (Level.medium, 25), (Level.hard, 60))
+  var sitting = Game.new(Puzzle.new(level, number)), rng = random.new(seed), notes = List<Note>()
+  sheet = sitting.show()
+  solution = solve_sheet(sheet)
+  true_notes = min_true_notes + rng.below(15)
+  while notes.size < true_notes {
+    noted = model.random_note(edit rng, level.ranges(), Field.all)
+    if not model.obeys(solution, [noted]) { continue }
+    expect sitting.reply(reader.typed_note(noted, level.ranges())).starts_with("Note ")
+    expect sitting.reply("check") == "Your notes are all true."
+    notes.push(noted)
+  }
+
+  // Any note may come next, and those after the first false one make no difference.
+  for _ in 0..20 {
+    noted = model.random_note(edit rng, level.ranges(), Field.all)
+    reply = sitting.reply(reader.typed_note(noted, level.ranges()))
+    if reply.starts_with("Note ") { notes.push(noted) }
+  }
+
+  if notes.find_where(noted => not model.obeys(solution, [noted])) is some(at) {
+    check_correction(sitting.reply("check"), sheet, notes[..at + 1])
+  } else {
+    expect sitting.reply("check") == "Your notes are all true."
+  }
+}

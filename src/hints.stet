@@ -72,7 +72,7 @@ pub fn find(puzzle: Puzzle, place: Int, question: Question) -> Hint uses nothing
   Hint { task, evidence, needs_lower_ranks: steps > 0 }
 }
 
-fn showing_only(board: Board, ticks: Ticks) -> Board {
+pub fn showing_only(board: Board, ticks: Ticks) -> Board {
   claim result.ranges == board.ranges and result.clues.shown == board.clues.shown & ticks
   claim every name in 0..max_tasks { result.clues.runs[name] == board.clues.runs[name] & ticks }
   claim every tasks: List<Task> {

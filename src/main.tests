@@ -228,3 +228,153 @@ test "a refused note is told why, and changes nothing" with scenarios {
       """,
   )
 }
+
+test "notes are numbered, listed and erased" with scenarios {
+  check_sitting(
+    "7",
+    """
+      > notes
+      You have no notes.
+        A  rank 1 2 3; period 4 5 6 7 8 9 10; cost 1 2 3
+        B  rank 1 2 3; period 4 5 6 7 8 9 10; cost 1 2 3
+        C  rank 1 2 3; period 4 5 6 7 8 9 10; cost 1 2 3
+      > check
+      You have no notes.
+      > note B period 9 6 9
+      Note 1: B's period is 6 or 9.
+      > NOTE c Period not 9, 5, 6
+      Note 2: C's period isn't 5, 6 or 9.
+      > note B rank 1
+      Note 3: B's rank is 1.
+      > notes
+      Note 1: B's period is 6 or 9.
+      Note 2: C's period isn't 5, 6 or 9.
+      Note 3: B's rank is 1.
+        A  rank 2 3; period 4 5 6 7 8 9 10; cost 1 2 3
+        B  rank 1; period 6 9; cost 1 2 3
+        C  rank 2 3; period 4 7 8 10; cost 1 2 3
+      > check
+      Your notes are all true.
+      > erase 3
+      Erased note 3.
+      > erase 3
+      There's no such note.
+      > note A cost 1
+      Note 4: A's cost is 1.
+      > notes
+      Note 1: B's period is 6 or 9.
+      Note 2: C's period isn't 5, 6 or 9.
+      Note 4: A's cost is 1.
+        A  rank 1 2 3; period 4 5 6 7 8 9 10; cost 1
+        B  rank 1 2 3; period 6 9; cost 1 2 3
+        C  rank 1 2 3; period 4 7 8 10; cost 1 2 3
+      """,
+  )
+}
+
+test "the table shows only the ranks that leave room for the other tasks" with scenarios {
+  check_sitting(
+    "--level hard 42",
+    """
+      > note B rank 1 2
+      Note 1: B's rank is 1 or 2.
+      > note D rank 1 2
+      Note 2: D's rank is 1 or 2.
+      > note A rank 1 2
+      That would leave no possible answer.
+      > note C rank not 3 4
+      Note 3: C's rank isn't 3 or 4.
+      > note E period 11
+      Note 4: E's period is 11.
+      > notes
+      Note 1: B's rank is 1 or 2.
+      Note 2: D's rank is 1 or 2.
+      Note 3: C's rank isn't 3 or 4.
+      Note 4: E's period is 11.
+        A  rank 3 4; period 6 7 8 9 10 11 12 13 14 15 16 17 18; cost 1 2 3 4
+        B  rank 1 2; period 6 7 8 9 10 11 12 13 14 15 16 17 18; cost 1 2 3 4
+        C  rank 5; period 6 7 8 9 10 11 12 13 14 15 16 17 18; cost 1 2 3 4
+        D  rank 1 2; period 6 7 8 9 10 11 12 13 14 15 16 17 18; cost 1 2 3 4
+        E  rank 3 4; period 11; cost 1 2 3 4
+      > check
+      Your notes are all true.
+      """,
+  )
+}
+
+test "check names the first false note, and the ticks to study" with scenarios {
+  check_sitting(
+    "7",
+    """
+      > note B rank 1
+      Note 1: B's rank is 1.
+      > note B period 9
+      Note 2: B's period is 9.
+      > note B cost 2
+      Note 3: B's cost is 2.
+      > note C period 4
+      Note 4: C's period is 4.
+      > check
+      Note 3 is wrong. Study tick 56.
+      > erase 3
+      Erased note 3.
+      > check
+      Note 4 is wrong. Study tick 44.
+      > erase 4
+      Erased note 4.
+      > note B cost 3
+      Note 5: B's cost is 3.
+      > note C rank 2
+      Note 6: C's rank is 2.
+      > note C period 10
+      Note 7: C's period is 10.
+      > note C cost 3
+      Note 8: C's cost is 3.
+      > check
+      Your notes are all true.
+      > note A period not 8
+      Note 9: A's period isn't 8.
+      > check
+      Note 9 is wrong. Study ticks 8 and 44.
+      """,
+  )
+}
+
+test "a guess and a hint about one rank ignore the notes" with scenarios {
+  check_sitting(
+    "7",
+    """
+      > note B rank 1
+      Note 1: B's rank is 1.
+      > note A period 4
+      Note 2: A's period is 4.
+      > hint 1
+      Study ticks 1, 6, 8 and 31.
+      That's enough to tell which task has rank 1.
+      > hint 1
+      B has rank 1.
+      > check
+      Note 2 is wrong. Study tick 44.
+      > B 9 2
+      tick   0          10         20         30         40         50         60
+             0123456789 0123456789 0123456789 0123456789 0123456789 0123456789 0123
+      shown  .B....A.AB ....C..... .......... .C.A...... ....-..... .C....BA.. .C.B
+      yours  BB-------B B-------BB -------BB- ------BB-- -----BB--- ----BB---- ---B
+                                                                          ^
+      No: tick 56 shows B running, but your guess has nothing running.
+      > B 9 3, C 10 3, A 8 1
+      tick   0          10         20         30         40         50         60
+             0123456789 0123456789 0123456789 0123456789 0123456789 0123456789 0123
+      shown  .B....A.AB ....C..... .......... .C.A...... ....-..... .C....BA.. .C.B
+      rank 1 BBB      B BB      BB B      BBB       BBB       BBB       BBB       B
+      rank 2    CCC       CCC       CCC       CCC        CCC        CCC        CCC
+      rank 3       A A        A        A         A          A    A         A
+
+        B  has rank 1, period 9 and cost 3
+        C  has rank 2, period 10 and cost 3
+        A  has rank 3, period 8 and cost 1
+
+      Solved!
+      """,
+  )
+}

@@ -133,6 +133,13 @@ pub fn obeys(top: [Task], notes: [Note]) -> Bool {
   )
 }
 
+// True if some answer that starts with `top` fits the clues and obeys the notes.
+pub fn has_answer(ranges: Ranges, clues: [Slot], notes: [Note], top: [Task]) -> Bool {
+  if not obeys(top, notes) or first_conflict(clues, top) is not none { return false }
+  top.size == ranges.task_count
+    or one_rank_more(ranges, top).any(longer => has_answer(ranges, clues, notes, longer))
+}
+
 // Lists the values that some answer has while it obeys the notes. A note is about one field, and
 // only the ranks depend on each other, so this tries every order but not every answer.
 pub fn possible(ranges: Ranges, notes: [Note], name: Int, field: Field) -> List<Int> {

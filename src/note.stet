@@ -29,6 +29,20 @@ pub fn Field.highest(self, ranges: Ranges) -> Length {
 // The task's field is one of the values, or none of them if the note is negated.
 pub data Note { name: Name, field: Field, values: Values, is_negated: Bool = false }
 
+pub fn Note.is_true_of(self, answer: [Task]) -> Bool {
+  for place, task in answer {
+    value: Length = match @field {
+      :rank => place + 1
+      :period => task.period
+      :cost => task.cost
+    }
+
+    if task.name == @name and has(@values, value) == @is_negated { return false }
+  }
+
+  true
+}
+
 pub type Refusal = malformed | unknown_task | out_of_range(Name, Field)
 
 // True if the line is meant as a note, whether or not it's well formed.
