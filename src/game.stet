@@ -2,10 +2,10 @@
 import ./guess { Problem }
 import ./hints { Hint, Question }
 import ./mistakes
-import ./note { Refusal }
+import ./note { Field, Refusal }
 import ./notebook { Notebook }
 import ./puzzle { Puzzle }
-import ./schedule { Task, Tick }
+import ./schedule { Name, Task, Tick }
 import ./solver { Board, Ranges }
 import ./timeline { Timeline }
 import ./view { letter }
@@ -69,7 +69,7 @@ pub fn Game.reply(edit self, line: Str) -> Text {
   match words {
     ["help"] | ["?"] => help
     ["show"] => @show()
-    ["hint"] => @hint()
+    ["hint"] => @hint_from_notes()
     ["hint", rank] => @hint_about(rank)
     ["notes"] => view.notes(@notes)
     ["erase", ..] => erase_note(edit @notes, words[1..])
@@ -106,11 +106,36 @@ fn Game.correction(self) -> Text? {
   "Note {@notes.entries[mistake.at].number} is wrong. Study {view.tick_list(mistake.evidence)}."
 }
 
+fn Game.hint_from_notes(edit self) -> Text {
+  if @correction() is some(text) { return text }
+
+  solution = @puzzle.solve()
+  while solution.get(@next_hint / hints_per_rank) is some(task) {
+    if not is_settled(@notes, task.name, @next_question()) { break }
+    @next_hint += 2 - @next_hint % 2
+  }
+
+  @hint()
+}
+
+// If a task has one rank left, no other task has that rank, and the reverse holds too.
+fn is_settled(notes: Notebook, name: Name, question: Question) -> Bool {
+  field: Field = match question {
+    :name => :rank
+    :period => :period
+    :cost => :cost
+  }
+
+  notes.possible(name, field).count_ones() == 1
+}
+
+fn Game.next_question(self) -> Question { Question.all[@next_hint % hints_per_rank / 2] }
+
 fn Game.hint(edit self) -> Text {
   place = @next_hint / hints_per_rank
   if place == @puzzle.board.ranges.task_count { return "That was the last hint. Type your answer!" }
 
-  question = Question.all[@next_hint % hints_per_rank / 2]
+  question = @next_question()
   hint = hints.find(@puzzle, place, question)
   if @next_hint % 2 == 0 {
     @next_hint += 1

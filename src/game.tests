@@ -1,7 +1,7 @@
 // These tests play generated puzzles of every level, and check what's printed against the model.
 import random
 import ./model
-import ./note { Field, Note }
+import ./note { Note }
 import ./puzzle { Level }
 import ./reader
 import ./timeline { Slot }
@@ -348,4 +348,61 @@ test "check passes true notes, and shows up the first false one" (number: u64, s
   } else {
     expect sitting.reply("check") == "Your notes are all true."
   }
+}
+
+// Facts are counted from 0, in the order that hints give them.
+fn is_known(fact: Int, solution: [Task], ranges: Ranges, notes: [Note]) -> Bool {
+  place = fact / 3
+  if fact % 3 == 0 {
+    return solution.count(task => model.possible(ranges, notes, task.name, :rank).has(place + 1))
+      == 1
+  }
+
+  model.possible(ranges, notes, solution[place].name, Field.all[fact % 3]).size == 1
+}
+
+test "hint stops at a false note, and passes over what the table settles" (number: u64, seed: u64) {
+  played = Puzzle.new(each(Level.all), number)
+  (ranges, solution) = (played.board.ranges, played.solve())
+
+  // These are the hints that a group with no notes gets, each with its fact.
+  var plain = Game.new(played), script = List<(Int, Text)>()
+  for fact in 0..3 * solution.size {
+    first = plain.reply("hint")
+    script.push((fact, first))
+    if first.starts_with("Study") { script.push((fact, plain.reply("hint"))) }
+  }
+
+  var sitting = Game.new(played), rng = random.new(seed), notes = List<Note>(), at = 0
+  while at <= script.size {
+    noted = model.random_note(edit rng, ranges, Field.all)
+    reply = sitting.reply(reader.typed_note(noted, ranges))
+    if model.obeys(solution, [noted]) {
+      notes.push(noted)
+    } else if reply.cut(':').0.strip_prefix("Note ") is some(wrong) {
+      correction = sitting.reply("check")
+      expect correction.starts_with("Note {wrong} is wrong.")
+        and sitting.reply("hint") == correction
+      _ = sitting.reply("erase {wrong}")
+    }
+
+    if rng.below(2) == 0 { continue }
+    while at < script.size and is_known(script[at].0, solution, ranges, notes) { at += 1 }
+    expect sitting.reply("hint")
+      == (script.get(at)?.1 else "That was the last hint. Type your answer!")
+    at += 1
+  }
+}
+
+test "a false note is still pointed out after the last hint" {
+  var sitting = Game.new(Puzzle.new(:easy, 7))
+  for _ in 0..20 { _ = sitting.reply("hint") }
+  _ = sitting.reply("note A period 4")
+  expect sitting.reply("hint") == "Note 1 is wrong. Study tick 44."
+}
+
+test "a hint about one rank carries on after a fact that was passed over" {
+  var sitting = Game.new(Puzzle.new(:easy, 7))
+  for line in ["note B rank 1", "hint", "note B period 9"] { _ = sitting.reply(line) }
+  expect sitting.reply("hint 1") == "B's period is 9."
 }

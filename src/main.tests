@@ -378,3 +378,65 @@ test "a guess and a hint about one rank ignore the notes" with scenarios {
       """,
   )
 }
+
+test "hints follow the notes" with scenarios {
+  check_sitting(
+    "7",
+    """
+      > note B rank 1
+      Note 1: B's rank is 1.
+      > hint
+      Study ticks 8 and 9.
+      That's enough to tell B's period.
+      > note B period 9
+      Note 2: B's period is 9.
+      > hint
+      Study tick 56.
+      That's enough to tell B's cost.
+      > note B cost not 3
+      Note 3: B's cost isn't 3.
+      > hint
+      Note 3 is wrong. Study tick 56.
+      > hint
+      Note 3 is wrong. Study tick 56.
+      > erase 3
+      Erased note 3.
+      > hint
+      B's cost is 3.
+      > note B cost 3
+      Note 4: B's cost is 3.
+      > note A rank 3
+      Note 5: A's rank is 3.
+      > hint
+      Study ticks 6, 8 and 51.
+      That's enough to tell C's period, once the ranks above are in place.
+      > note C period 7
+      Note 6: C's period is 7.
+      > hint
+      Note 6 is wrong. Study tick 57.
+      """,
+  )
+}
+
+test "a fact that was passed over counts as given" with scenarios {
+  check_sitting(
+    "7",
+    """
+      > note A period 8
+      Note 1: A's period is 8.
+      > note A cost 1
+      Note 2: A's cost is 1.
+      > hint 3
+      A has rank 3.
+      > hint
+      That was the last hint. Type your answer!
+      > erase 2
+      Erased note 2.
+      > hint
+      That was the last hint. Type your answer!
+      > hint 1
+      Study ticks 1, 6, 8 and 31.
+      That's enough to tell which task has rank 1.
+      """,
+  )
+}
