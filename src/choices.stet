@@ -2,7 +2,8 @@
 //
 // The solver walks through every list of top ranks that fits the clues, which suits a whole board.
 // With only a tick or two there are billions of those. But the ranks below only care which tasks
-// are placed and which ticks they leave, so this search tries each such position once.
+// are placed and which ticks they leave, so this search tries each such position once. On
+// hard there are under 840,000 of them, whatever the notes say, so it needs no limit on its steps.
 import ./note { Field, Note, Values }
 import ./schedule { Length, Name, Task, Ticks, all_ticks, max_tasks }
 import ./solver { Board }
