@@ -6,15 +6,41 @@
 // hard there are under 840,000 of them, whatever the notes say, so it needs no limit on its steps.
 import ./note { Field, Note, Values }
 import ./schedule { Length, Name, Task, Ticks, all_ticks, max_tasks }
-import ./solver { Board }
+import ./solver { Board, Ranges }
+
+part proofs/choices
 
 // values[name][field] has the values that no note has crossed off, in range or not.
 pub type Choices { values: [[Values; 3]; max_tasks] }
 
-pub fn Choices.new() -> Choices { Choices { values: [[u64.max_value(); 3]; max_tasks] } }
+pub spec fn Choices.admit(self, top: [Task]) -> Bool {
+  every place, task in top {
+    has_bit(@values[task.name][0], place)
+      and has_bit(@values[task.name][1], task.period - 1)
+      and has_bit(@values[task.name][2], task.cost - 1)
+  }
+}
+
+pub spec fn Choices.has_solution(self, board: Board, answer: [Task]) -> Bool {
+  board.is_solution(answer) and @admit(answer)
+}
+
+pub fn Choices.new() -> Choices {
+  claim every answer: List<Task> {
+    if answer.size <= max_tasks { result.admit(answer) }
+  }
+
+  Choices { values: [[u64.max_value(); 3]; max_tasks] }
+}
 
 // Crosses off what the note rules out.
 pub fn Choices.obeying(self, noted: Note) -> Choices {
+  claim every answer: List<Task> {
+    if answer.size <= max_tasks {
+      result.admit(answer) == (@admit(answer) and noted.is_obeyed_by(answer))
+    }
+  }
+
   var values = @values
   values[noted.name][Int(noted.field)] &= if noted.is_negated {
     ~noted.values
@@ -37,6 +63,15 @@ data Position { placed: Names, free: Ticks }
 
 // Finds one answer that fits the board and uses only these choices.
 pub fn Choices.find_answer(self, board: Board) -> List<Task>? {
+  claim if result is some(answer) { @has_solution(board, answer) }
+  claim if result is none {
+    every answer: List<Task> { not @has_solution(board, answer) }
+  }
+
+  prove every answer: List<Task> {
+    if @has_solution(board, answer) { @passes(board, answer, 0, all_ticks) }
+  }
+
   var top = List<Task>(), dead_ends = Set<Position>()
   if @fill_below(board, edit top, 0, all_ticks, edit dead_ends) { top } else { none }
 }
@@ -50,21 +85,45 @@ fn Choices.fill_below(
   free: Ticks,
   edit dead_ends: Set<Position>,
 ) -> Bool {
+  proved require board.fits(top) and @admit(top) and schedule.is_left_by(free, top)
+  proved require placed.count_ones() == top.size and are_on_top(placed, top)
+  proved require @are_dead_ends(board, dead_ends)
+  claim if result { @has_solution(board, top) }
+  claim if not result {
+    top == old top and @is_dead_end(board, placed, free) and @are_dead_ends(board, dead_ends)
+  }
+
   ranges = board.ranges
   if top.size == ranges.task_count { return true }
   position = Position { placed, free: free & up_to_last(board.clues.shown) }
+  proof late_ticks_are_ignored(self, board, placed, free)
   if dead_ends.has(position) { return false }
 
+  spec above = top
   for name in 0..ranges.task_count {
-    if not @can_go_next(name, placed, top.size + 1, ranges.task_count) { continue }
+    invariant top == above and @are_dead_ends(board, dead_ends)
+    invariant @has_failed_to(board, placed, free, name, 0, 0)
+
+    if not @can_go_next(name, placed, top.size + 1, ranges) { continue }
     for period in ranges.min_period..ranges.max_period + 1 {
+      invariant top == above and @are_dead_ends(board, dead_ends)
+      invariant @has_failed_to(board, placed, free, name, period, 0)
+
       if not @has(name, :period, period) { continue }
       var left = free
       for cost in 1..ranges.max_cost + 1 {
+        invariant top == above and @are_dead_ends(board, dead_ends)
+        invariant @has_failed_to(board, placed, free, name, period, cost)
+        invariant schedule.is_remainder(left, free, period, cost - 1)
+
+        proof schedule.one_more_tick(left, free, period, cost - 1)
         left = schedule.run_one_tick(left, period)
+        task = Task { name, period, cost }
+        proof answers_go_on(self, board, placed, free, task, left)
         if board.clues.conflicts(name, free ^ left) != 0 or not @has(name, :cost, cost) { continue }
 
-        top.push(Task { name, period, cost })
+        proof solver.pruning_is_exact(board, above, task, free, left)
+        top.push(task)
         if @fill_below(board, edit top, adding(placed, name), left, edit dead_ends) { return true }
         _ = top.pop()
       }
@@ -76,25 +135,53 @@ fn Choices.fill_below(
 }
 
 // True if the task can have this rank, and still leave a rank for each of the others.
-fn Choices.can_go_next(
-  self,
-  name: Name,
-  placed: Names,
-  rank: Length,
-  count: solver.TaskCount,
-) -> Bool {
+fn Choices.can_go_next(self, name: Name, placed: Names, rank: Length, ranges: Ranges) -> Bool {
+  proved require rank == placed.count_ones() + 1 and rank <= ranges.task_count
+  claim if result { not has_bit(placed, name) and @has(name, :rank, rank) }
+  claim every answer: List<Task> {
+    if @goes_on_with(ranges, answer, placed, name) { result }
+  }
+
+  prove every answer: List<Task> {
+    if @goes_on_with(ranges, answer, placed, name) {
+      not has_bit(placed, name)
+        and (rank == answer.size
+          or @goes_on_with(ranges, answer, adding(placed, name), answer[rank].name))
+    }
+  } by {
+    one_more_on_top(placed, answer)
+  }
+
   if adding(placed, name) == placed or not @has(name, :rank, rank) { return false }
-  if rank == count { return true }
-  for next in 0..count {
-    if @can_go_next(next, adding(placed, name), rank + 1, count) { return true }
+  if rank == ranges.task_count { return true }
+  for next in 0..ranges.task_count {
+    invariant every answer: List<Task> {
+      if @goes_on_with(ranges, answer, placed, name) { answer[rank].name >= next }
+    }
+
+    if @can_go_next(next, adding(placed, name), rank + 1, ranges) { return true }
   }
 
   false
 }
 
-fn adding(names: Names, name: Name) -> Names { names | (u8(1) << name) }
+fn adding(names: Names, name: Name) -> Names {
+  claim every other in 0..5 {
+    has_bit(result, other) == (other == name or has_bit(names, other))
+  }
+
+  claim if has_bit(names, name) {
+    result == names
+  } else {
+    result.count_ones() == names.count_ones() + 1
+  }
+
+  names | (u8(1) << name)
+}
 
 // Returns the ticks from 0 to the last of these.
 fn up_to_last(ticks: Ticks) -> Ticks {
+  claim every tick in 0..64 { has_bit(result, tick) == (tick < ticks.bit_width()) }
+
   if ticks == 0 { 0 } else { all_ticks >> ticks.leading_zeros() }
 }

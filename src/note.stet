@@ -10,7 +10,11 @@ pub type Values = u64
 
 pub fn only(value: Length) -> Values { u64(1) << (value - 1) }
 
-pub fn has(values: Values, value: Length) -> Bool { (values >> (value - 1)) & 1 == 1 }
+pub fn has(values: Values, value: Length) -> Bool {
+  claim result == has_bit(values, value - 1)
+
+  (values >> (value - 1)) & 1 == 1
+}
 
 pub fn list_values(values: Values) -> List<Int> { schedule.list_ticks(values).map(bit => bit + 1) }
 
@@ -29,7 +33,24 @@ pub fn Field.highest(self, ranges: Ranges) -> Length {
 // The task's field is one of the values, or none of them if the note is negated.
 pub data Note { name: Name, field: Field, values: Values, is_negated: Bool = false }
 
+pub spec fn Field.of(self, place: Int, task: Task) -> Int {
+  match self {
+    :rank => place + 1
+    :period => task.period
+    :cost => task.cost
+  }
+}
+
+pub spec fn Note.is_obeyed_by(self, answer: [Task]) -> Bool {
+  every place, task in answer {
+    if task.name == @name { has_bit(@values, @field.of(place, task) - 1) != @is_negated }
+  }
+}
+
 pub fn Note.is_true_of(self, answer: [Task]) -> Bool {
+  require answer.size <= schedule.max_tasks
+  claim result == @is_obeyed_by(answer)
+
   for place, task in answer {
     value: Length = match @field {
       :rank => place + 1

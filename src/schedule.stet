@@ -60,6 +60,10 @@ pub spec fn is_left_by(free: Ticks, tasks: [Task]) -> Bool {
   every tick in 0..64 { has_bit(free, tick) == (runner(tasks, tick) is none) }
 }
 
+pub spec fn is_left_until(free: Ticks, tasks: [Task], end: Int) -> Bool {
+  every tick in 0..end { has_bit(free, tick) == (runner(tasks, tick) is none) }
+}
+
 // True if `left` is `free` without the first `cost` ticks of each period.
 pub spec fn is_remainder(left: Ticks, free: Ticks, period: Length, cost: Int) -> Bool {
   every tick in 0..64 {

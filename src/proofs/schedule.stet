@@ -59,8 +59,8 @@ pub proof fn one_more_tick(left: Ticks, free: Ticks, period: Length, cost: Int) 
   }
 }
 
-proof fn free_is_idle(free: Ticks, tasks: [Task], period: Length, tick: Tick) {
-  require is_left_by(free, tasks)
+pub proof fn free_is_idle(free: Ticks, tasks: [Task], period: Length, tick: Tick) {
+  require is_left_until(free, tasks, tick)
   claim free_this_period(free, period, tick) == idle_this_period(tasks, period, tick)
 
   if tick > 0 { free_is_idle(free, tasks, period, tick - 1) }

@@ -79,7 +79,7 @@ pub proof fn top_ranks_fit(board: Board, answer: [Task], size: Size) {
 }
 
 // A candidate with no conflicts fits, and one with a conflict is in no solution.
-proof fn pruning_is_exact(board: Board, top: [Task], task: Task, free: Ticks, left: Ticks) {
+pub proof fn pruning_is_exact(board: Board, top: [Task], task: Task, free: Ticks, left: Ticks) {
   require board.fits(top) and top.size < board.ranges.task_count and board.ranges.include(task)
   require every above in top { above.name != task.name }
   require schedule.is_left_by(free, top)
@@ -120,5 +120,38 @@ proof fn conflicts_decide(clues: Timeline, top: [Task], task: Task, free: Ticks,
   conflicts = clues.conflicts(task.name, free ^ left)
   prove every tick in 0..64 { clues.rules_out(longer, tick) == has_bit(conflicts, tick) } by {
     runner_is_listed(top, tick)
+  }
+}
+
+// A solution's next task has no conflicts, even if `free` is only right as far as the last clue.
+pub proof fn next_task_fits(board: Board, answer: [Task], place: Size, free: Ticks, left: Ticks) {
+  spec end = board.clues.shown.bit_width()
+
+  require board.is_solution(answer) and place < answer.size
+  require schedule.is_left_until(free, answer[..place], end)
+  require schedule.is_remainder(left, free, answer[place].period, answer[place].cost)
+
+  claim schedule.is_left_until(left, answer[..place + 1], end)
+  claim board.clues.conflicts(answer[place].name, free ^ left) == 0
+
+  (top, longer, task) = (answer[..place], answer[..place + 1], answer[place])
+  prove longer[..place] == top
+  prove every tick in 0..end {
+    has_bit(left, tick) == (schedule.runner(longer, tick) is none)
+      and has_bit(free ^ left, tick) == (schedule.runner(answer, tick) == task.name)
+  } by {
+    schedule.free_is_idle(free, top, task.period, tick)
+    runner_is_listed(top, tick)
+    lower_ranks_are_ignored(answer, place + 1, task.name, tick)
+  }
+
+  prove every tick in 0..64 {
+    if has_bit(board.clues.shown, tick) { tick < end }
+  }
+
+  prove every tick in 0..64 {
+    not has_bit(board.clues.conflicts(task.name, free ^ left), tick)
+  } by {
+    prove not board.clues.is_wrong_about(task.name, answer, tick)
   }
 }
