@@ -39,6 +39,7 @@ pub type Game {
   pub readonly is_over: Bool = false,
 }
   claim @next_hint <= @puzzle.board.ranges.task_count * hints_per_rank
+  claim @notes.ranges == @puzzle.board.ranges
 
 pub fn Game.new(puzzle: Puzzle) -> Game {
   Game { puzzle, notes: Notebook.new(puzzle.board.ranges) }
@@ -102,7 +103,7 @@ fn Game.check_notes(self) -> Text {
 
 // Returns none if no note is false.
 fn Game.correction(self) -> Text? {
-  mistake = try mistakes.find(@puzzle, @notes.entries)
+  mistake = try mistakes.find(@puzzle, @notes)
   "Note {@notes.entries[mistake.at].number} is wrong. Study {view.tick_list(mistake.evidence)}."
 }
 
@@ -120,6 +121,8 @@ fn Game.hint_from_notes(edit self) -> Text {
 
 // If a task has one rank left, no other task has that rank, and the reverse holds too.
 fn is_settled(notes: Notebook, name: Name, question: Question) -> Bool {
+  require name < notes.ranges.task_count
+
   field: Field = match question {
     :name => :rank
     :period => :period

@@ -1,6 +1,6 @@
 part of hints
 
-proof fn fewer_clues_fit_more(board: Board, ticks: Ticks, fewer: Ticks, top: [Task]) {
+pub proof fn fewer_clues_fit_more(board: Board, ticks: Ticks, fewer: Ticks, top: [Task]) {
   require fewer & ~ticks == 0 and showing_only(board, ticks).fits(top)
   claim showing_only(board, fewer).fits(top)
 

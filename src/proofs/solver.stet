@@ -155,3 +155,17 @@ pub proof fn next_task_fits(board: Board, answer: [Task], place: Size, free: Tic
     prove not board.clues.is_wrong_about(task.name, answer, tick)
   }
 }
+
+pub proof fn every_task_has_a_rank(ranges: Ranges, answer: [Task], name: schedule.Name) {
+  require answer.size == ranges.task_count and ranges.allow(answer) and name < ranges.task_count
+  claim any task in answer { task.name == name }
+
+  if every task in answer { task.name != name } {
+    pigeonhole_in_range(
+      answer + [Task { name, period: 1, cost: 1 }],
+      task => task.name,
+      0,
+      ranges.task_count,
+    )
+  }
+}
