@@ -58,13 +58,24 @@ pub spec fn is_leaving(line: Str) -> Bool {
   words == ["quit".bytes] or words == ["give".bytes, "up".bytes]
 }
 
+// True if the line takes, lists or erases notes.
+pub spec fn is_about_notes(line: Str) -> Bool {
+  words = line.lower_ascii().word_list()
+  guess.typed_words(line).first() == "NOTE".bytes
+    or words == ["notes".bytes]
+    or words.first() == "erase".bytes
+}
+
 pub fn Game.reply(edit self, line: Str) -> Text {
   claim identical(@puzzle, old @puzzle)
 
   // Leaving the game ends it, and so does typing the solution, but nothing else does.
   claim @is_over == (old @is_over or is_leaving(line) or @is_solved_by(line))
 
-  proof start_of_a_guess(line, @puzzle.hidden)
+  // Hints, checks and guesses leave the notes alone.
+  claim if not is_about_notes(line) { identical(@notes, old @notes) }
+
+  proof start_of_a_line(line, @puzzle.hidden)
   command = line.lower_ascii()
   words = command.words().list()
   match words {

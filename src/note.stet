@@ -66,6 +66,36 @@ pub fn Note.is_true_of(self, answer: [Task]) -> Bool {
 
 pub type Refusal = malformed | unknown_task | out_of_range(Name, Field)
 
+// True if the words, which are in capitals, say just what the note does.
+pub spec fn spells(words: [List<u8>], noted: Note) -> Bool {
+  start = 3 + Int(noted.is_negated)
+  field_word = match noted.field {
+    :rank => "RANK"
+    :period => "PERIOD"
+    :cost => "COST"
+  }
+
+  words.size > start
+    and words[0] == "NOTE".bytes
+    and guess.names(words[1], noted.name)
+    and words[2] == field_word.bytes
+    and (words[3] == "NOT".bytes) == noted.is_negated
+    and spells_values(words[start..], noted.values)
+}
+
+pub spec fn spells_values(words: [List<u8>], values: Values) -> Bool {
+  every word in words { parsed_int(word) is some(value) and 1 <= value <= 64 }
+    and every value in 1..65 {
+      has_bit(values, value - 1) == any word in words { parsed_int(word) == value }
+    }
+}
+
+pub spec fn Note.is_within(self, ranges: Ranges) -> Bool {
+  @name < ranges.task_count and every value in 1..65 {
+    if has_bit(@values, value - 1) { @field.lowest(ranges) <= value <= @field.highest(ranges) }
+  }
+}
+
 // True if the line is meant as a note, whether or not it's well formed.
 pub fn is_note(line: Str) -> Bool {
   line.upper_ascii().replace(",", " ").words().first() == "NOTE"
@@ -73,6 +103,14 @@ pub fn is_note(line: Str) -> Bool {
 
 // Reads a line such as "note B period not 6 9".
 pub fn parse(line: Str, ranges: Ranges) -> Note {
+  claim if succeeds {
+    spells(guess.typed_words(line), result) and result.is_within(ranges)
+  }
+
+  claim every noted: Note {
+    if spells(guess.typed_words(line), noted) and noted.is_within(ranges) { succeeds }
+  }
+
   spaced = line.upper_ascii().replace(",", " ")
   words = spaced.words().list()
   ["NOTE", letter, field_word, fourth, ..] = words else fail Refusal.malformed
@@ -98,6 +136,19 @@ table parse_field(word: Str) -> Field? {
 
 // Returns none if they're all numbers, but one is out of range.
 fn parse_values(words: [Str], lowest: Length, highest: Length) -> Values? {
+  claim succeeds == every word in words { parsed_int(word) is not none }
+  claim if succeeds {
+    (result is not none) == every word in words {
+      parsed_int(word) is some(value) and lowest <= value <= highest
+    }
+  }
+
+  claim if succeeds and result is some(found) {
+    every value in 1..65 {
+      has_bit(found, value - 1) == any word in words { parsed_int(word) == value }
+    }
+  }
+
   var values: Values = 0, are_in_range = true
   for word in words {
     number = guess.parse_length(word) catch _ { fail Refusal.malformed }
