@@ -34,6 +34,25 @@ them, as here in easy puzzle 7, where `.` is hidden and `-` is idle:
 Another `hint` says what those ticks prove, and `hint 2` skips to rank 2. There are also `show`,
 `help`, `give up` and `quit`.
 
+The game can keep your notes for the sitting, and check them:
+
+    > note B period 6 9
+    Note 1: B's period is 6 or 9.
+
+    > note B rank 1
+    Note 2: B's rank is 1.
+
+    > note B cost not 3
+    Note 3: B's cost isn't 3.
+
+    > check
+    Note 3 is wrong. Study tick 56.
+
+`check` names the first false note, and visible ticks that rule it out, given the notes before it.
+`erase 3` removes that note. `notes` lists them, with a table of the values that they leave for each
+task, ticks aside. `hint` follows the notes: it gives `check`'s reply while one is false, and passes
+over what the table has settled. `hint 2` ignores them.
+
 | Level | Tasks | Periods | Costs | Each task is seen | Dead ends |
 |-|-|-|-|-|-|
 | easy | 3 | 4 to 10 | 1 to 3 | 4 times or more | none |
@@ -49,6 +68,10 @@ A set of ticks is one 64-bit word, and one subtraction gives every job of a task
 mask disagrees with a clue (src/solver.stet). A puzzle starts as a whole timeline, and its ticks are
 hidden one by one while the solver still finds just one solution (src/puzzle.stet). Inventing a hard
 puzzle and giving all of its hints took under 3 ms in the slowest of 1,500 runs.
+
+`check` has to search boards that show only a tick or two, which billions of answers may fit. So it
+has a search of its own, which tries each set of placed tasks and free ticks just once
+(src/choices.stet). The slowest check in over 400,000 hard sittings took about a tenth of a second.
 
 ## What's proved
 
@@ -70,6 +93,18 @@ puzzle and giving all of its hints took under 3 ms in the slowest of 1,500 runs.
   marked as needing the ranks below just when a wrong choice for its own rank fits those ticks. The
   program doesn't keep the hidden tasks or ticks, so a hint can't use them. Putting a hint into
   words is only tested.
+- A note is read as the task, field and values that were typed, and every note of the right form
+  within the ranges can be read. It's then kept just when some answer obeys it and the other notes,
+  and gets a number that no note has had. Otherwise nothing changes. Erasing a number removes just
+  that note. Reading `erase`, and which complaint an unreadable note gets, are only tested.
+- A value is chosen for the table just when some answer within the ranges has it and obeys every
+  note. Printing the table is only tested.
+- Two sittings with the same ranges and notes give the same reply to `note`, `notes` or `erase`,
+  whatever their puzzles, and still have the same notes. No other line changes the notes.
+- `check` finds a mistake just when a note is false of the solution, and picks the first such note.
+  Its ticks are visible, and no answer within the ranges fits them, that note and those before it.
+  If one tick is enough it's the earliest such, and at every level no tick can be left out. Putting
+  that into words is only tested.
 - The `shown` and `yours` rows draw every tick of the timeline that they're given, with the right
   symbol in the right column. The rest of the page, and which timeline each row gets, is only
   tested.
@@ -86,8 +121,11 @@ No index or number in the game's own code goes out of range. The proofs don't ru
 - All that's printed. Tests play generated puzzles at every level, and read the output back as a
   player would. A plain scheduler solves each one from its printed sheet, and checks the ranges, the
   ruler, the list of clues, the solution's chart, the replies to wrong guesses, and every hint.
-- The order of the hints, the commands, the prompt and the exit codes.
+- The printed notes, table and checks, which tests compare with a plain model at every level.
+- The order of the hints, and how they follow the notes.
+- The commands, the prompt and the exit codes.
 - That a level and a number always give the same puzzle. The first 200 of each level are pinned.
 - That some of a level's puzzles reach both of its limits. Most medium and hard ones have fewer dead
   ends, or none.
 - That a puzzle and a hint are always found, and quickly. A script times 500 hard sittings.
+- That a check is quick. A script times some 1,600 on hard, and three of the slowest that are known.

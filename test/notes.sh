@@ -2,7 +2,7 @@
 # Times the notes on hard. The limits leave room for a slow machine.
 set -e
 
-# These are the slowest checks that a search for them found. Each takes about a tenth of a second.
+# These are among the slowest checks that a search found. Each takes up to a tenth of a second.
 slow_check() {
   printf '%b\ncheck\n' "$2" | timeout 3 "$PROGRAM" --level hard "$1" > sitting
   grep -qxF "$3" sitting
