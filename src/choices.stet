@@ -68,10 +68,6 @@ pub fn Choices.find_answer(self, board: Board) -> List<Task>? {
     every answer: List<Task> { not @has_solution(board, answer) }
   }
 
-  prove every answer: List<Task> {
-    if @has_solution(board, answer) { @passes(board, answer, 0, all_ticks) }
-  }
-
   var top = List<Task>(), dead_ends = Set<Position>()
   if @fill_below(board, edit top, 0, all_ticks, edit dead_ends) { top } else { none }
 }
@@ -140,16 +136,6 @@ fn Choices.can_go_next(self, name: Name, placed: Names, rank: Length, ranges: Ra
   claim if result { not has_bit(placed, name) and @has(name, :rank, rank) }
   claim every answer: List<Task> {
     if @goes_on_with(ranges, answer, placed, name) { result }
-  }
-
-  prove every answer: List<Task> {
-    if @goes_on_with(ranges, answer, placed, name) {
-      not has_bit(placed, name)
-        and (rank == answer.size
-          or @goes_on_with(ranges, answer, adding(placed, name), answer[rank].name))
-    }
-  } by {
-    one_more_on_top(placed, answer)
   }
 
   if adding(placed, name) == placed or not @has(name, :rank, rank) { return false }

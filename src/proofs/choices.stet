@@ -56,23 +56,9 @@ spec fn Choices.has_failed_to(
   }
 }
 
-proof fn one_more_on_top(placed: Names, answer: [Task]) {
-  require are_on_top(placed, answer) and placed.count_ones() < answer.size
-
-  spec name = answer[placed.count_ones()].name
-
-  require every above in 0..placed.count_ones() { answer[above].name != name }
-
-  claim not has_bit(placed, name) and are_on_top(adding(placed, name), answer)
-}
-
 proof fn late_ticks_are_ignored(left_open: Choices, board: Board, placed: Names, free: Ticks) {
   spec early = free & up_to_last(board.clues.shown)
   claim left_open.is_dead_end(board, placed, free) == left_open.is_dead_end(board, placed, early)
-
-  prove every answer: List<Task> {
-    left_open.passes(board, answer, placed, free) == left_open.passes(board, answer, placed, early)
-  }
 }
 
 // An answer that passes a position has a next task that isn't pruned, and passes where that leads.
@@ -92,7 +78,6 @@ proof fn answers_go_on(
         and left_open.passes(board, answer, adding(placed, task.name), left)
     }
   } by {
-    one_more_on_top(placed, answer)
     solver.next_task_fits(board, answer, placed.count_ones(), free, left)
   }
 }

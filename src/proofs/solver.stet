@@ -135,7 +135,6 @@ pub proof fn next_task_fits(board: Board, answer: [Task], place: Size, free: Tic
   claim board.clues.conflicts(answer[place].name, free ^ left) == 0
 
   (top, longer, task) = (answer[..place], answer[..place + 1], answer[place])
-  prove longer[..place] == top
   prove every tick in 0..end {
     has_bit(left, tick) == (schedule.runner(longer, tick) is none)
       and has_bit(free ^ left, tick) == (schedule.runner(answer, tick) == task.name)
@@ -146,26 +145,11 @@ pub proof fn next_task_fits(board: Board, answer: [Task], place: Size, free: Tic
   }
 
   prove every tick in 0..64 {
-    if has_bit(board.clues.shown, tick) { tick < end }
-  }
-
-  prove every tick in 0..64 {
     not has_bit(board.clues.conflicts(task.name, free ^ left), tick)
-  } by {
-    prove not board.clues.is_wrong_about(task.name, answer, tick)
   }
 }
 
 pub proof fn every_task_has_a_rank(ranges: Ranges, answer: [Task], name: schedule.Name) {
   require answer.size == ranges.task_count and ranges.allow(answer) and name < ranges.task_count
   claim any task in answer { task.name == name }
-
-  if every task in answer { task.name != name } {
-    pigeonhole_in_range(
-      answer + [Task { name, period: 1, cost: 1 }],
-      task => task.name,
-      0,
-      ranges.task_count,
-    )
-  }
 }
