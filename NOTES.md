@@ -1,11 +1,14 @@
 # Notes
 
 ## Open questions
-None.
+- May `reveal` uncover half of the timeline, or all of it? Its ticket gives no limit, but doesn't
+  lift rule 5, and makes an uncovered tick a visible tick like any other. So the rule is kept, and a
+  request that would leave 32 or more ticks visible, such as `reveal 0 63`, is refused. If rule 5 is
+  only meant for the sheet that a sitting starts from, that refusal can go.
 
 ## Rules that must always hold
 1. Every puzzle has exactly one solution within its stated ranges.
-2. Every revealed tick matches the hidden schedule.
+2. Every visible tick matches the hidden schedule, whether it was on the sheet or uncovered later.
 3. The right answer is accepted, and a wrong one is met with a visible tick that it contradicts.
 4. A hint is true, and never depends on anything that the players can't see.
 5. Most of a puzzle's ticks are hidden.
@@ -16,6 +19,7 @@ None.
 9. `check` never calls a true note wrong or passes a false one, and the visible ticks that it cites
    are enough to show the mistake.
 10. Hints and guesses add no notes, and notes never affect how a guess is judged.
+11. No tick is uncovered that the group didn't ask for, and none is hidden again during the sitting.
 
 ## Other rules
 - A hint builds on the ranks above, even if the players skipped them. So skipping to the last rank
@@ -44,6 +48,12 @@ None.
 - While a note is false, `hint` gives `check`'s reply and doesn't move on, even after the last hint.
 - `hint` passes over a fact for which the table leaves one value, even if its ticks have just been
   given. The fact then counts as given, even if the notes are erased. `hint N` ignores the notes.
+- An uncovered tick is a visible tick like any other, until the sitting ends. Uncovering leaves the
+  notes as they are, and doesn't move the hints on or back.
+- A refused `reveal` uncovers nothing. It's told the first of these: the rest of the line isn't one
+  or two whole numbers, one is outside the timeline, or most ticks would no longer be hidden. That
+  last reply says how many more can be uncovered, and ticks that are visible already don't count.
+- A number after `reveal` may have a sign, and any number of digits. So `reveal +07` is tick 7.
 - When input isn't a terminal, there's no prompt or list of commands.
 - The exit code is 0 whether or not the puzzle is solved, 1 if input can't be read, and 2 for a bad
   command line. If output can't be written it's 101, or 141 for a closed pipe, or 1 if it was the
