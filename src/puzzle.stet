@@ -1,10 +1,13 @@
 // Invents puzzles.
 import random
-import ./schedule { Length, Task, all_ticks, only, tick_count }
+import ./schedule { Length, Task, Ticks, all_ticks, only, tick_count }
 import ./solver { Board, Ranges, TaskCount }
 import ./timeline { Timeline }
 
 part proofs/puzzle
+
+// Most of a puzzle's ticks are always hidden.
+const max_shown = tick_count / 2 - 1
 
 // Each task is shown running at least min_sightings times, as a start on its period. A dead end is
 // a wrong choice of top ranks that fits the clues, and only fails further down.
@@ -74,6 +77,18 @@ pub fn Puzzle.solve(self) -> List<Task> {
   findings.solutions.first() else panic("every puzzle has a solution")
 }
 
+// Counts the ticks that can still be uncovered, with most of the timeline left hidden.
+pub fn Puzzle.ticks_to_spare(self) -> Int { max_shown - @board.clues.shown.count_ones() }
+
+// Makes the ticks visible. Returns false, and uncovers none, if too few would be left hidden.
+pub fn Puzzle.uncover(edit self, ticks: Ticks) -> Bool {
+  shown = @board.clues.shown | ticks
+  if shown.count_ones() > max_shown { return false }
+
+  @board = Board { ..@board, clues: Timeline.of(@solve()).hiding(~shown) }
+  true
+}
+
 // Hides as many ticks as the level allows, in a random order. Returns none if the tasks can't be
 // told from others with most of the ticks hidden.
 fn Puzzle.of(tasks: [Task], level: Level, edit rng: random.Rng) -> Puzzle? {
@@ -93,7 +108,7 @@ fn Puzzle.of(tasks: [Task], level: Level, edit rng: random.Rng) -> Puzzle? {
     if is_fair(sparser, level) { board = sparser }
   }
 
-  if board.clues.shown.count_ones() >= tick_count / 2 { return none }
+  if board.clues.shown.count_ones() > max_shown { return none }
   prove board.is_solution(tasks)
   puzzle = Puzzle { board, hidden: proof_only(tasks) }
   prove every tops: List<List<Task>> {

@@ -85,6 +85,24 @@ test "tasks that look just like others make no puzzle" {
   expect Puzzle.of(tasks, :easy, edit rng) is none
 }
 
+test "an uncovered tick shows what runs there, and no other changes" (seed: u64, level: Level) {
+  var rng = random.new(seed)
+  tasks = invent_tasks(level.ranges(), edit rng)
+  var puzzle = Puzzle.of(tasks, level, edit rng) else return
+  actual = model.run(tasks)
+  for _ in 0..8 {
+    ticks = rng.next() & rng.next() & rng.next()
+    before = puzzle.board.clues.slots()
+    var wanted = copy before
+    for tick in schedule.list_ticks(ticks) { wanted[tick] = actual[tick] }
+
+    is_mostly_hidden = wanted.count(slot => slot == :hidden) > 32
+    expect puzzle.uncover(ticks) == is_mostly_hidden
+    expect puzzle.board.clues.slots() == if is_mostly_hidden { wanted } else { before }
+    expect puzzle.board.search([], 1000)?.solutions == [tasks]
+  }
+}
+
 // Sums up the clues of a level's first 200 puzzles. A few samples would miss a change, such as one
 // more dead end, that leaves most puzzles as they were.
 fn fingerprint(level: Level) -> u64 {
