@@ -5,8 +5,9 @@ import ./mistakes
 import ./note { Field, Refusal }
 import ./notebook { Notebook }
 import ./puzzle { Puzzle }
-import ./schedule { Name, Task, Tick }
+import ./schedule { Name, Task, Tick, tick_count }
 import ./solver { Board, Ranges }
+import ./span
 import ./timeline { Timeline }
 import ./view { letter }
 
@@ -18,6 +19,7 @@ pub const help = """
   To check your work so far, list only the top ranks. You can also type
     hint      to learn which ticks to study, and again for what they prove
     hint 2    to skip to the hints about rank 2
+    reveal 5  to uncover tick 5, or reveal 5 9 for ticks 5 to 9
     show      to see the puzzle again
     give up   to see the solution
     quit      to leave without seeing it
@@ -83,6 +85,7 @@ pub fn Game.reply(edit self, line: Str) -> Text {
     ["show"] => @show()
     ["hint"] => @hint_from_notes()
     ["hint", rank] => @hint_about(rank)
+    ["reveal", ..] => uncover_ticks(edit @puzzle, words[1..])
     ["notes"] => view.notes(@notes)
     ["erase", ..] => erase_note(edit @notes, words[1..])
     ["check"] => @check_notes()
@@ -177,6 +180,14 @@ fn Game.end(edit self, take farewell: Text) -> Text {
   farewell
 }
 
+fn uncover_ticks(edit played: Puzzle, words: [Str]) -> Text {
+  asked = span.parse(words) catch fault { return explain_fault(fault) }
+  ticks = asked & ~played.board.clues.shown
+  if ticks == 0 { return "There's nothing hidden there." }
+  if not played.uncover(ticks) { return explain_limit(played.ticks_to_spare()) }
+  "Uncovered {view.tick_list(ticks)}.\n{view.shown(played.board)}"
+}
+
 fn take_note(edit notes: Notebook, line: Str) -> Text {
   noted = note.parse(line, notes.ranges) catch refusal {
     return explain_refusal(refusal, notes.ranges)
@@ -249,6 +260,18 @@ fn explain_refusal(refusal: Refusal, ranges: Ranges) -> Text {
     :out_of_range(name, :period) => explain_problem(:bad_period(name), ranges)
     :out_of_range(name, :cost) => explain_problem(:bad_cost(name), ranges)
   }
+}
+
+fn explain_fault(fault: span.Fault) -> Text {
+  match fault {
+    :malformed => "Ask like this: reveal 12 or reveal 20 24"
+    :out_of_range => "The ticks are 0 to {tick_count - 1}."
+  }
+}
+
+fn explain_limit(spare: Int) -> Text {
+  allowance = if spare == 0 { "can't uncover any" } else { "can only uncover {spare}" }
+  "Most ticks have to stay hidden, so you {allowance} more."
 }
 
 fn explain_ranks(ranges: Ranges) -> Text { "The ranks are 1 to {ranges.task_count}." }

@@ -44,7 +44,7 @@ test "a mistake in typing doesn't end the game" with scenarios {
 test "show repeats the puzzle, and help lists the commands" with scenarios {
   with_tool(() => {
     expect run_command("7").stdout == "Guess the Task Set: easy puzzle 7\n\n{replies("show")}"
-    for command in ["give up", "note B", "erase 2", "notes "] {
+    for command in ["give up", "note B", "erase 2", "notes ", "reveal 5"] {
       expect replies("help").contains("\n  {command}")
     }
   })
@@ -437,6 +437,151 @@ test "a fact that was passed over counts as given" with scenarios {
       > hint 1
       Study ticks 1, 6, 8 and 31.
       That's enough to tell which task has rank 1.
+      """,
+  )
+}
+
+test "reveal uncovers a tick or a span, and show lists them" with scenarios {
+  check_sitting(
+    "7",
+    """
+      > reveal 12
+      Uncovered tick 12.
+      tick   0          10         20         30         40         50         60
+             0123456789 0123456789 0123456789 0123456789 0123456789 0123456789 0123
+      shown  .B....A.AB ..C.C..... .......... .C.A...... ....-..... .C....BA.. .C.B
+      > REVEAL 0 3
+      Uncovered ticks 0, 2 and 3.
+      tick   0          10         20         30         40         50         60
+             0123456789 0123456789 0123456789 0123456789 0123456789 0123456789 0123
+      shown  BBBC..A.AB ..C.C..... .......... .C.A...... ....-..... .C....BA.. .C.B
+      > reveal 24 20
+      Uncovered ticks 20, 21, 22, 23 and 24.
+      tick   0          10         20         30         40         50         60
+             0123456789 0123456789 0123456789 0123456789 0123456789 0123456789 0123
+      shown  BBBC..A.AB ..C.C..... BCCCA..... .C.A...... ....-..... .C....BA.. .C.B
+      > reveal 8 9
+      There's nothing hidden there.
+      > reveal 12
+      There's nothing hidden there.
+      > reveal 62 63
+      Uncovered tick 62.
+      tick   0          10         20         30         40         50         60
+             0123456789 0123456789 0123456789 0123456789 0123456789 0123456789 0123
+      shown  BBBC..A.AB ..C.C..... BCCCA..... .C.A...... ....-..... .C....BA.. .CCB
+      > reveal 40 40
+      Uncovered tick 40.
+      tick   0          10         20         30         40         50         60
+             0123456789 0123456789 0123456789 0123456789 0123456789 0123456789 0123
+      shown  BBBC..A.AB ..C.C..... BCCCA..... .C.A...... C...-..... .C....BA.. .CCB
+      > show
+      3 tasks, A to C, share one processor. Find each one's
+        period, 4 to 10: it gets a job at tick 0, and another every period
+        cost, 1 to 3: each job needs that many ticks of running time
+        rank, 1 to 3: no two are the same, and 1 is the highest priority
+      At each tick, the highest-priority task with work left runs, even if another is
+      halfway through a job. Work still left when a task's next job comes is dropped.
+
+      tick   0          10         20         30         40         50         60
+             0123456789 0123456789 0123456789 0123456789 0123456789 0123456789 0123
+      shown  BBBC..A.AB ..C.C..... BCCCA..... .C.A...... C...-..... .C....BA.. .CCB
+
+        A  runs at ticks 6, 8, 24, 33 and 57
+        B  runs at ticks 0, 1, 2, 9, 20, 56 and 63
+        C  runs at ticks 3, 12, 14, 21, 22, 23, 31, 40, 51, 61 and 62
+        -  nothing runs at tick 44
+        .  is hidden, and could be any task or none
+      """,
+  )
+}
+
+test "a refused reveal is told why, and uncovers nothing" with scenarios {
+  check_sitting(
+    "7",
+    """
+      > reveal
+      Ask like this: reveal 12 or reveal 20 24
+      > reveal x
+      Ask like this: reveal 12 or reveal 20 24
+      > reveal 2 3 4
+      Ask like this: reveal 12 or reveal 20 24
+      > reveal 20-24
+      Ask like this: reveal 12 or reveal 20 24
+      > reveal 64
+      The ticks are 0 to 63.
+      > reveal 60 64
+      The ticks are 0 to 63.
+      > reveal -1 3
+      The ticks are 0 to 63.
+      > show
+      3 tasks, A to C, share one processor. Find each one's
+        period, 4 to 10: it gets a job at tick 0, and another every period
+        cost, 1 to 3: each job needs that many ticks of running time
+        rank, 1 to 3: no two are the same, and 1 is the highest priority
+      At each tick, the highest-priority task with work left runs, even if another is
+      halfway through a job. Work still left when a task's next job comes is dropped.
+
+      tick   0          10         20         30         40         50         60
+             0123456789 0123456789 0123456789 0123456789 0123456789 0123456789 0123
+      shown  .B....A.AB ....C..... .......... .C.A...... ....-..... .C....BA.. .C.B
+
+        A  runs at ticks 6, 8, 33 and 57
+        B  runs at ticks 1, 9, 56 and 63
+        C  runs at ticks 14, 31, 51 and 61
+        -  nothing runs at tick 44
+        .  is hidden, and could be any task or none
+      """,
+  )
+}
+
+test "the first idle tick to be uncovered gets its line in the list" with scenarios {
+  check_sitting(
+    "--level medium 34",
+    """
+      > reveal 35
+      Uncovered tick 35.
+      tick   0          10         20         30         40         50         60
+             0123456789 0123456789 0123456789 0123456789 0123456789 0123456789 0123
+      shown  ..C.AA.... .C.......D ....B....D ....C-B... ......D.BD A...D..... ....
+      > show
+      4 tasks, A to D, share one processor. Find each one's
+        period, 5 to 14: it gets a job at tick 0, and another every period
+        cost, 1 to 3: each job needs that many ticks of running time
+        rank, 1 to 4: no two are the same, and 1 is the highest priority
+      At each tick, the highest-priority task with work left runs, even if another is
+      halfway through a job. Work still left when a task's next job comes is dropped.
+
+      tick   0          10         20         30         40         50         60
+             0123456789 0123456789 0123456789 0123456789 0123456789 0123456789 0123
+      shown  ..C.AA.... .C.......D ....B....D ....C-B... ......D.BD A...D..... ....
+
+        A  runs at ticks 4, 5 and 50
+        B  runs at ticks 24, 36 and 48
+        C  runs at ticks 2, 11 and 34
+        D  runs at ticks 19, 29, 46, 49 and 54
+        -  nothing runs at tick 35
+        .  is hidden, and could be any task or none
+      """,
+  )
+}
+
+test "a reveal that would leave half of the ticks visible is refused whole" with scenarios {
+  check_sitting(
+    "7",
+    """
+      > reveal 0 63
+      Most ticks have to stay hidden, so you can only uncover 18 more.
+      > reveal 0 23
+      Most ticks have to stay hidden, so you can only uncover 18 more.
+      > reveal 0 22
+      Uncovered ticks 0, 2, 3, 4, 5, 7, 10, 11, 12, 13, 15, 16, 17, 18, 19, 20, 21 and 22.
+      tick   0          10         20         30         40         50         60
+             0123456789 0123456789 0123456789 0123456789 0123456789 0123456789 0123
+      shown  BBBCCCA-AB BBCCC-A-BB BCC....... .C.A...... ....-..... .C....BA.. .C.B
+      > reveal 23
+      Most ticks have to stay hidden, so you can't uncover any more.
+      > reveal 0 22
+      There's nothing hidden there.
       """,
   )
 }

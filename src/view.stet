@@ -45,9 +45,12 @@ pub fn rules(ranges: Ranges) -> Text {
     """
 }
 
+// Draws the visible ticks under a ruler.
+pub fn shown(board: Board) -> Text { "{ruler()}\n{timeline_row("shown", board.clues)}" }
+
 // Draws the clues, and then lists them so that nobody has to count columns.
 pub fn clues(board: Board) -> Text {
-  var lines: List<Text> = [ruler(), timeline_row("shown", board.clues), ""]
+  var lines: List<Text> = [shown(board), ""]
   for name in 0..board.ranges.task_count {
     lines.push("  {letter(name)}  runs at {tick_list(board.clues.runs[name])}")
   }
@@ -60,7 +63,7 @@ pub fn clues(board: Board) -> Text {
 
 // Draws the schedule that a guess makes, under the clues.
 pub fn comparison(board: Board, tasks: [Task]) -> Text {
-  "{ruler()}\n{timeline_row("shown", board.clues)}\n{timeline_row("yours", Timeline.of(tasks))}"
+  "{shown(board)}\n{timeline_row("yours", Timeline.of(tasks))}"
 }
 
 pub fn pointer(target: Tick) -> Text {
@@ -70,7 +73,7 @@ pub fn pointer(target: Tick) -> Text {
 // Draws each task in a lane of its own, so that preemptions show up as gaps.
 pub fn solution(board: Board, tasks: [Task]) -> Text {
   timeline = Timeline.of(tasks)
-  var lines: List<Text> = [ruler(), timeline_row("shown", board.clues)]
+  var lines: List<Text> = [shown(board)]
   for place, task in tasks {
     ticks = timeline.runs[task.name]
     lines.push(row("rank {place + 1}", tick => if schedule.has(ticks, tick) {
