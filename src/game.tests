@@ -141,8 +141,7 @@ fn check_where_to_look(hint: Str, sheet: Str, wrong: [List<Task>], subject: Str)
   expect hint.lines()[1..].join("\n") == expected.join("\n")
 }
 
-fn check_every_hint(level: Level, number: u64) {
-  var sitting = Game.new(Puzzle.new(level, number))
+fn check_every_hint(take sitting: Game) {
   sheet = sitting.show()
   solution = solve_sheet(sheet)
   for place, task in solution {
@@ -173,7 +172,7 @@ fn check_every_hint(level: Level, number: u64) {
 }
 
 test "every printed hint is true, and follows from the ticks that it prints" (number: u64) {
-  check_every_hint(each(Level.all), number)
+  check_every_hint(Game.new(Puzzle.new(each(Level.all), number)))
 }
 
 test "a hint says so when a wrong choice only fails further down" {
@@ -184,7 +183,7 @@ test "a hint says so when a wrong choice only fails further down" {
     That's enough to tell D's period.
     A wrong choice may only fail when you try the ranks below.
     """
-  check_every_hint(each(:medium, :hard), 42)
+  check_every_hint(Game.new(Puzzle.new(each(:medium, :hard), 42)))
 }
 
 type Rank = Int where 0 <= it <= 6
@@ -322,12 +321,17 @@ fn is_enough(ticks: [Int], sheet: Str, notes: [Note]) -> Bool {
 }
 
 // The larger levels get more true notes first, since the model has to try all that they leave.
-test "check passes true notes, and shows up the first false one" (number: u64, seed: u64) {
-  (level, min_true_notes) = each((Level.easy, 0), (Level.medium, 25), (Level.hard, 60))
-  var sitting = Game.new(Puzzle.new(level, number)), rng = random.new(seed), notes = List<Note>()
+table min_true_notes(level: Level) -> Int {
+  :easy   => 0
+  :medium => 25
+  :hard   => 60
+}
+
+fn check_random_notes(take sitting: Game, level: Level, seed: u64) {
+  var rng = random.new(seed), notes = List<Note>()
   sheet = sitting.show()
   solution = solve_sheet(sheet)
-  true_notes = min_true_notes + rng.below(15)
+  true_notes = min_true_notes(level) + rng.below(15)
   while notes.size < true_notes {
     noted = model.random_note(edit rng, level.ranges(), Field.all)
     if not model.obeys(solution, [noted]) { continue }
@@ -348,6 +352,11 @@ test "check passes true notes, and shows up the first false one" (number: u64, s
   } else {
     expect sitting.reply("check") == "Your notes are all true."
   }
+}
+
+test "check passes true notes, and shows up the first false one" (number: u64, seed: u64) {
+  level = each(Level.all)
+  check_random_notes(Game.new(Puzzle.new(level, number)), level, seed)
 }
 
 // Facts are counted from 0, in the order that hints give them.
@@ -405,4 +414,85 @@ test "a hint about one rank carries on after a fact that was passed over" {
   var sitting = Game.new(Puzzle.new(:easy, 7))
   for line in ["note B rank 1", "hint", "note B period 9"] { _ = sitting.reply(line) }
   expect sitting.reply("hint 1") == "B's period is 9."
+}
+
+test "reveal shows what really runs at just the ticks asked for" (number: u64, seed: u64) {
+  var sitting = Game.new(Puzzle.new(each(Level.all), number)), rng = random.new(seed)
+  actual = model.run(solve_sheet(sitting.show()))
+  var clues = reader.timeline(sitting.show(), "shown")
+  for _ in 0..16 {
+    one = rng.between(-1, 64)
+    other = one + rng.between(-6, 6)
+    reply = sitting.reply(if one == other { "reveal {one}" } else { "Reveal {one} {other}" })
+
+    hidden = List.filled_by(64, tick => tick).filter(tick => clues[tick] == :hidden)
+    asked = hidden.filter(tick => one <= tick <= other or other <= tick <= one)
+    if not (0 <= one <= 63 and 0 <= other <= 63) {
+      expect reply == "The ticks are 0 to 63."
+    } else if asked.is_empty() {
+      expect reply == "There's nothing hidden there."
+    } else if hidden.size == 33 {
+      expect reply == "Most ticks have to stay hidden, so you can't uncover any more."
+    } else if hidden.size - asked.size < 33 {
+      expect reply
+        == "Most ticks have to stay hidden, so you can only uncover {hidden.size - 33} more."
+    } else {
+      for tick in asked { clues[tick] = actual[tick] }
+      expect reader.numbers(reader.line_after(reply, "Uncovered tick")) == asked
+      expect reply.lines().size == 4 and reader.timeline(reply, "shown") == clues
+    }
+
+    sheet = sitting.show()
+    expect reader.timeline(sheet, "shown") == clues and reader.listed_clues(sheet) == clues
+  }
+
+  expect reader.timeline(sitting.reply("give up"), "shown") == clues
+}
+
+// Starts a sitting, and asks for anything from a tick or two to more than it's allowed.
+fn partly_uncovered(level: Level, number: u64, seed: u64) -> Game {
+  var sitting = Game.new(Puzzle.new(level, number)), rng = random.new(seed)
+  for _ in 0..rng.between(1, 16) {
+    first = rng.below(61)
+    _ = sitting.reply("reveal {first} {first + rng.below(4)}")
+  }
+
+  sitting
+}
+
+test "guesses are judged against the sheet as it now stands" (number: u64, seed: u64) {
+  level = each(Level.all)
+  var sitting = partly_uncovered(level, number, seed), rng = random.new(seed)
+  solution = solve_sheet(sitting.show())
+  for right_ranks in 0..solution.size {
+    top = rng.choice(model.one_rank_more(level.ranges(), solution[..right_ranks]))
+      else panic("a rank is left")
+    if top != solution { check_guess(edit sitting, top) }
+  }
+
+  expect sitting.reply(reader.typed(solution)).ends_with("\n\nSolved!")
+}
+
+test "every hint follows from the sheet as it now stands" (level: Level, number: u64, seed: u64) {
+  check_every_hint(partly_uncovered(level, number, seed))
+}
+
+test "check cites the sheet as it now stands" (level: Level, number: u64, seed: u64) {
+  check_random_notes(partly_uncovered(level, number, seed), level, seed)
+}
+
+test "a reveal between two hints moves them neither on nor back" (number: u64, seed: u64) {
+  played = Puzzle.new(each(Level.all), number)
+  var plain = Game.new(played), asking = Game.new(played), rng = random.new(seed)
+  for _ in 0..30 {
+    _ = asking.reply("reveal {rng.between(-1, 64)}")
+    (usual, hint) = (plain.reply("hint"), asking.reply("hint"))
+
+    // The ticks to study may differ, but not what they're meant to tell.
+    if usual.starts_with("Study") {
+      expect hint.lines()[1] == usual.lines()[1]
+    } else {
+      expect hint == usual
+    }
+  }
 }
