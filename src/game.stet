@@ -5,7 +5,7 @@ import ./mistakes
 import ./note { Field, Refusal }
 import ./notebook { Notebook }
 import ./puzzle { Puzzle }
-import ./schedule { Name, Task, Tick, tick_count }
+import ./schedule { Name, Task, Tick, Ticks, tick_count }
 import ./solver { Board, Ranges }
 import ./span
 import ./timeline { Timeline }
@@ -68,13 +68,36 @@ pub spec fn is_about_notes(line: Str) -> Bool {
     or words.first() == "erase".bytes
 }
 
+pub spec fn ticks_asked_for(line: Str) -> Ticks {
+  words = line.lower_ascii().word_list()
+  if words.first() == "reveal".bytes { span.ticks_of(words[1..]) } else { 0 }
+}
+
 pub fn Game.reply(edit self, line: Str) -> Text {
-  claim identical(@puzzle, old @puzzle)
+  claim @puzzle.hidden == old @puzzle.hidden and @puzzle.board.ranges == old @puzzle.board.ranges
+  claim if line.lower_ascii().word_list().first() != "reveal".bytes {
+    identical(@puzzle, old @puzzle)
+  }
+
+  // The ticks that are asked for are all uncovered if that leaves most hidden, or else none is.
+  spec before = (old @puzzle).board.clues.shown
+  spec wanted = before | ticks_asked_for(line)
+  claim @puzzle.board.clues.shown == if 2 * wanted.count_ones() < 64 { wanted } else { before }
+
+  // No tick is hidden again, and none is uncovered that wasn't asked for.
+  claim every tick in 0..64 {
+    if has_bit(@puzzle.board.clues.shown, tick) != has_bit(before, tick) {
+      not has_bit(before, tick) and has_bit(ticks_asked_for(line), tick)
+    }
+  }
+
+  // Only asking for a hint moves the hints.
+  claim if line.lower_ascii().word_list().first() != "hint".bytes { @next_hint == old @next_hint }
 
   // Leaving the game ends it, and so does typing the solution, but nothing else does.
   claim @is_over == (old @is_over or is_leaving(line) or @is_solved_by(line))
 
-  // Hints, checks and guesses leave the notes alone.
+  // Hints, checks, guesses and uncovering leave the notes alone.
   claim if not is_about_notes(line) { identical(@notes, old @notes) }
 
   proof start_of_a_line(line, @puzzle.hidden)

@@ -82,10 +82,25 @@ pub fn Puzzle.ticks_to_spare(self) -> Int { max_shown - @board.clues.shown.count
 
 // Makes the ticks visible. Returns false, and uncovers none, if too few would be left hidden.
 pub fn Puzzle.uncover(edit self, ticks: Ticks) -> Bool {
+  claim result == (2 * (old @board.clues.shown | ticks).count_ones() < 64)
+  claim @hidden == old @hidden and @board.ranges == old @board.ranges
+  claim if result {
+    @board.clues.shown == old @board.clues.shown | ticks
+  } else {
+    identical(self, old self)
+  }
+
   shown = @board.clues.shown | ticks
   if shown.count_ones() > max_shown { return false }
 
-  @board = Board { ..@board, clues: Timeline.of(@solve()).hiding(~shown) }
+  fuller = Board { ..@board, clues: Timeline.of(@solve()).hiding(~shown) }
+  prove every answer: List<Task> {
+    if fuller.is_solution(answer) { @board.is_solution(answer) }
+  } by {
+    more_clues_allow_less(@board.clues, fuller.clues, @hidden, answer)
+  }
+
+  @board = fuller
   true
 }
 

@@ -18,3 +18,16 @@ proof fn dead_ends_take_steps(puzzle: Puzzle, tops: [List<Task>], size: Size, li
     dead_ends_take_steps(puzzle, tops + [puzzle.hidden[..size]], size + 1, limit)
   }
 }
+
+// Two timelines of the same tasks agree wherever both are shown.
+proof fn more_clues_allow_less(fewer: Timeline, more: Timeline, tasks: [Task], top: [Task]) {
+  require fewer.shown & ~more.shown == 0 and fewer.matches(tasks) and more.matches(tasks)
+  require more.allows(top)
+  claim fewer.allows(top)
+
+  prove every tick in 0..64 {
+    every name in 0..schedule.max_tasks {
+      if fewer.is_wrong_about(name, top, tick) { more.is_wrong_about(name, top, tick) }
+    }
+  }
+}
