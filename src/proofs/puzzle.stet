@@ -24,10 +24,4 @@ proof fn more_clues_allow_less(fewer: Timeline, more: Timeline, tasks: [Task], t
   require fewer.shown & ~more.shown == 0 and fewer.matches(tasks) and more.matches(tasks)
   require more.allows(top)
   claim fewer.allows(top)
-
-  prove every tick in 0..64 {
-    every name in 0..schedule.max_tasks {
-      if fewer.is_wrong_about(name, top, tick) { more.is_wrong_about(name, top, tick) }
-    }
-  }
 }
