@@ -53,6 +53,17 @@ The game can keep your notes for the sitting, and check them:
 task, ticks aside. `hint` follows the notes: it gives `check`'s reply while one is false, and passes
 over what the table has settled. `hint 2` ignores them.
 
+If you're stuck, `reveal 12` uncovers a tick, and two numbers uncover a span, in either order:
+
+    > reveal 20 24
+    Uncovered ticks 20, 21, 22, 23 and 24.
+    tick   0          10         20         30         40         50         60
+           0123456789 0123456789 0123456789 0123456789 0123456789 0123456789 0123
+    shown  .B....A.AB ....C..... BCCCA..... .C.A...... ....-..... .C....BA.. .C.B
+
+They stay visible for the sitting, and guesses, hints and `check` all use them. Most ticks always
+stay hidden, so a request that would make more than 31 visible in all is refused.
+
 | Level | Tasks | Periods | Costs | Each task is seen | Dead ends |
 |-|-|-|-|-|-|
 | easy | 3 | 4 to 10 | 1 to 3 | 4 times or more | none |
@@ -71,16 +82,21 @@ puzzle and giving all of its hints took under 3 ms in the slowest of 1,500 runs.
 
 `check` has to search boards that show only a tick or two, which billions of answers may fit. So it
 has a search of its own, which tries each set of placed tasks and free ticks just once
-(src/choices.stet). The slowest check in over 400,000 hard sittings took about a tenth of a second.
+(src/choices.stet). The slowest check in over 400,000 hard sittings took about a tenth of a second,
+and the slowest in 88,000 with ticks uncovered took 0.15 s.
 
 ## What's proved
 
 - The bit masks give the same schedule as the rule above, applied a tick at a time.
 - Every puzzle has exactly one solution within its ranges.
-- Every revealed tick matches the hidden schedule, and most ticks are hidden.
-- A puzzle has its level's ranges, shows each task as often as the level asks, and has no more dead
-  ends than it allows. The hidden tasks have different periods, and none of their work is dropped.
-  That the program's levels have the numbers in the table above is only tested.
+- Every visible tick matches the hidden schedule, and most ticks are hidden. Uncovering keeps both
+  true, and leaves the same one solution.
+- `reveal` uncovers all of the ticks that were typed if that leaves most hidden, and otherwise none.
+  No other line uncovers a tick, and none hides one. Only a line that starts with `hint` moves the
+  hints. What `reveal` replies is only tested.
+- A new puzzle has its level's ranges, shows each task as often as the level asks, and has no more
+  dead ends than it allows. The hidden tasks have different periods, and none of their work is
+  dropped. That the program's levels have the numbers in the table above is only tested.
 - A guess is read as the letters and numbers that were typed. It's accepted for judging if, and only
   if, it's within the ranges and names no task twice. The reason that's chosen for a refusal is true
   of the line. Putting it into words is only tested.
@@ -122,6 +138,7 @@ No index or number in the game's own code goes out of range. The proofs don't ru
   player would. A plain scheduler solves each one from its printed sheet, and checks the ranges, the
   ruler, the list of clues, the solution's chart, the replies to wrong guesses, and every hint.
 - The printed notes, table and checks, which tests compare with a plain model at every level.
+- The replies to `reveal`, and the sheets, guesses, hints and checks that are printed after it.
 - The order of the hints, and how they follow the notes.
 - The commands, the prompt and the exit codes.
 - That a level and a number always give the same puzzle. The first 200 of each level are pinned.
@@ -129,3 +146,4 @@ No index or number in the game's own code goes out of range. The proofs don't ru
   ends, or none.
 - That a puzzle and a hint are always found, and quickly. A script times 500 hard sittings.
 - That a check is quick. A script times some 1,600 on hard, and three of the slowest that are known.
+  Another times hints and checks in 200 hard sittings with 31 ticks visible.
