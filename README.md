@@ -87,50 +87,64 @@ and the slowest in 88,000 with ticks uncovered took 0.15 s.
 
 ## What's proved
 
-- The bit masks give the same schedule as the rule above, applied a tick at a time.
-- Every puzzle has exactly one solution within its ranges.
-- Every visible tick matches the hidden schedule, and most ticks are hidden. Uncovering keeps both
-  true, and leaves the same one solution.
-- `reveal` uncovers all of the ticks that were typed if that leaves most hidden, and otherwise none.
-  No other line uncovers a tick, and none hides one. Only a line that starts with `hint` moves the
-  hints. What `reveal` replies is only tested.
+These proofs are about what the game works out. Two jobs around them are only tested: putting a
+result into words, and passing each guess, hint, note, `erase` or `check` to the proved code with
+the right puzzle and notes.
+
+**Puzzles**
+- The bit masks give the same schedule as the rule under Playing, applied a tick at a time.
+- Every puzzle has exactly one solution within its ranges. Every visible tick matches the hidden
+  schedule, and most ticks are hidden. All of that stays true when ticks are uncovered, and the
+  solution stays the same.
 - A new puzzle has its level's ranges, shows each task as often as the level asks, and has no more
-  dead ends than it allows. The hidden tasks have different periods, and none of their work is
-  dropped. That the program's levels have the numbers in the table above is only tested.
-- A guess is read as the letters and numbers that were typed. It's accepted for judging if, and only
-  if, it's within the ranges and names no task twice. The reason that's chosen for a refusal is true
-  of the line. Putting it into words is only tested.
-- The solution is accepted, and its top ranks are never refused. Any other full answer within the
-  ranges is given a visible tick at which its schedule differs from the hidden one. A guess that's
-  given a tick gets the earliest at which it's wrong about one of the tasks that it lists.
+  dead ends than it allows. That the levels have the numbers in the table above is only tested.
+- The hidden tasks have different periods, and none of their work is dropped.
+
+A new puzzle is checked as it's made, for one solution, for most ticks hidden and for the last two
+rules, and other tasks are drawn if it fails. It's those checks, with the solver behind them, that
+are proved.
+
+**Uncovering**
+- `reveal` with one or two ticks from 0 to 63 uncovers just that tick or span, if that leaves most
+  ticks hidden. Otherwise it uncovers nothing.
+- No other line uncovers a tick, and no line hides one.
+
+**Guesses**
+- A guess is read as the letters and numbers that were typed. It's judged just when it's within the
+  ranges and names no task twice. If it's refused, it really has the fault that's named.
+- The solution is accepted, and its top ranks are never called wrong. Any other full answer is given
+  a visible tick at which its schedule differs from the hidden one.
+- That tick is the earliest visible one at which the guess is wrong about a task that it lists.
 - Typing the solution, `give up` or `quit` ends the game, and no other line does.
-- The task that a hint is about is the true one for its rank. The ticks that it cites are visible,
-  and with the facts that come before it, they rule out every other answer to its question. It's
-  marked as needing the ranks below just when a wrong choice for its own rank fits those ticks. The
-  program doesn't keep the hidden tasks or ticks, so a hint can't use them. Putting a hint into
-  words is only tested.
+
+**Hints**
+- A hint has the true task, period and cost for its rank. They're worked out from the visible ticks,
+  since the program doesn't keep the hidden tasks or ticks.
+- The ticks that it cites are visible. They rule out every other answer to its question, given the
+  ranks above and the earlier facts about its own rank, even if you skipped those hints.
+- It warns that you may need the ranks below just when a wrong choice for its rank fits those ticks.
+- Only a line that starts with `hint` changes your place in the hints.
+
+**Notes**
 - A note is read as the task, field and values that were typed, and every note of the right form
-  within the ranges can be read. It's then kept just when some answer obeys it and the other notes,
-  and gets a number that no note has had. Otherwise nothing changes. Erasing a number removes just
-  that note. Reading `erase`, and which complaint an unreadable note gets, are only tested.
-- A value is chosen for the table just when some answer within the ranges has it and obeys every
-  note. Printing the table is only tested.
-- Two sittings with the same ranges and notes give the same reply to `note`, `notes` or `erase`,
-  whatever their puzzles, and still have the same notes. No other line changes the notes.
-- `check` finds a mistake just when a note is false of the solution, and picks the first such note.
-  Its ticks are visible, and no answer within the ranges fits them, that note and those before it.
-  If one tick is enough it's the earliest such, and at every level no tick can be left out. Putting
-  that into words is only tested.
-- The `shown` and `yours` rows draw every tick of the timeline that they're given, with the right
-  symbol in the right column. The rest of the page, and which timeline each row gets, is only
-  tested.
+  within the ranges can be read. Which complaint any other note gets is only tested.
+- A note is kept just when some answer obeys it and the other notes, and it gets a number that no
+  note has had. Otherwise nothing changes.
+- Erasing a note removes just that one. Reading the number after `erase` is only tested.
+- The table has a value just when some answer within the ranges has it and obeys every note.
+- `note`, `notes` and `erase` give nothing away: what they say and do depends only on the ranges and
+  the notes taken so far. No other line changes the notes.
+- `check` finds a mistake just when a note is false, and picks the first such note.
+- The ticks that `check` cites are visible, and no answer within the ranges fits them, that note and
+  those before it. None of them can be left out. If one tick is enough, it's the earliest such.
 
-A new puzzle is checked as it's made, for one solution, for most ticks hidden and for the rules of
-its level and its tasks, and other tasks are drawn if it fails. It's those checks, with the solver
-behind them, that are proved.
+**Drawing**
+- The `shown` and `yours` rows put each tick's symbol in the right column. That each row is given
+  the right timeline is only tested, as is the rest of the page.
 
-No index or number in the game's own code goes out of range. The proofs don't rule out the five
-`panic` calls that are written there, a panic in a library, or running out of stack or memory.
+**Crashes**
+- No index or number in the game's own code goes out of range. The proofs don't rule out the five
+  `panic` calls that are written there, a panic in a library, or running out of stack or memory.
 
 ## What's only tested
 
