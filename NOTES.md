@@ -1,17 +1,11 @@
 # Notes
 
-## Open questions
-- May `reveal` uncover half of the timeline, or all of it? Its ticket gives no limit, but doesn't
-  lift rule 5, and makes an uncovered tick a visible tick like any other. So the rule is kept, and a
-  request that would leave 32 or more ticks visible, such as `reveal 0 63`, is refused. If rule 5 is
-  only meant for the sheet that a sitting starts from, that refusal can go.
-
 ## Rules that must always hold
 1. Every puzzle has exactly one solution within its stated ranges.
 2. Every visible tick matches the hidden schedule, whether it was on the sheet or uncovered later.
 3. The right answer is accepted, and a wrong one is met with a visible tick that it contradicts.
 4. A hint is true, and never depends on anything that the players can't see.
-5. Most of a puzzle's ticks are hidden.
+5. Most of a puzzle's ticks are hidden, all through the sitting: at most 31 are ever visible.
 6. Nobody is kept waiting for a puzzle, a hint or a check, whatever the notes say, even on hard.
 7. A level and a number always give the same puzzle, and it's no harder than the level says.
 8. Taking, listing and erasing notes gives nothing away: the same such lines get the same replies in
