@@ -740,3 +740,62 @@ test "a hard puzzle is solved with ticks uncovered" with scenarios {
       """,
   )
 }
+
+test "on hard, top ranks that fit are warned that they may be wrong" with scenarios {
+  check_sitting(
+    "--level hard 1",
+    """
+      > B 14 1
+      tick   0          10         20         30         40         50         60
+             0123456789 0123456789 0123456789 0123456789 0123456789 0123456789 0123
+      shown  .A..E..D.. ....B.-A.. .....EC.B. .......... .......... D.C....... ....
+      yours  B--------- ----B----- --------B- ---------- --B------- ------B--- ----
+      No visible tick contradicts that so far. Now try to add rank 2.
+      It may still be wrong, and only fail when you try the ranks below.
+      > C 13 1
+      tick   0          10         20         30         40         50         60
+             0123456789 0123456789 0123456789 0123456789 0123456789 0123456789 0123
+      shown  .A..E..D.. ....B.-A.. .....EC.B. .......... .......... D.C....... ....
+      yours  C--------- ---C------ ------C--- ---------C ---------- --C------- ----
+      No visible tick contradicts that so far. Now try to add rank 2.
+      It may still be wrong, and only fail when you try the ranks below.
+      > C 13 2
+      tick   0          10         20         30         40         50         60
+             0123456789 0123456789 0123456789 0123456789 0123456789 0123456789 0123
+      shown  .A..E..D.. ....B.-A.. .....EC.B. .......... .......... D.C....... ....
+      yours  CC-------- ---CC----- ------CC-- ---------C C--------- --CC------ ----
+              ^
+      No: tick 1 shows A running, but your guess has C running.
+      """,
+  )
+}
+
+test "on medium, the warning comes until the last rank is added" with scenarios {
+  check_sitting(
+    "--level medium 34",
+    """
+      > B 12 1, C 11 2, A 10 3
+      tick   0          10         20         30         40         50         60
+             0123456789 0123456789 0123456789 0123456789 0123456789 0123456789 0123
+      shown  ..C.AA.... .C.......D ....B....D ....C.B... ......D.BD A...D..... ....
+      yours  BCCAAA---- ACBCAA---- AACCBA---- AAACC-B--- AAA-CC--B- AAA--CC--- BAAA
+      No visible tick contradicts that so far. Now try to add rank 4.
+      It may still be wrong, and only fail when you try the ranks below.
+      > B 12 1, C 11 2, A 10 3, D 9 3
+      tick   0          10         20         30         40         50         60
+             0123456789 0123456789 0123456789 0123456789 0123456789 0123456789 0123
+      shown  ..C.AA.... .C.......D ....B....D ....C.B... ......D.BD A...D..... ....
+      rank 1 B            B            B            B            B             B
+      rank 2  CC         C C         CC          CC          CC          CC
+      rank 3    AAA     A   AA     AA   A     AAA        AAA        AAA         AAA
+      rank 4       DDDD       DDDD       DDDD        DDD       DD D     D  DD
+
+        B  has rank 1, period 12 and cost 1
+        C  has rank 2, period 11 and cost 2
+        A  has rank 3, period 10 and cost 3
+        D  has rank 4, period 9 and cost 3
+
+      Solved!
+      """,
+  )
+}
