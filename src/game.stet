@@ -31,6 +31,8 @@ pub const help = """
     check                to find your first wrong note, and ticks that show it
   """
 
+pub const dead_end_warning = "It may still be wrong, and only fail when you try the ranks below."
+
 // Each question gets two hints: where to look, and then the answer.
 const hints_per_rank = 2 * Question.all.size
 
@@ -53,6 +55,12 @@ pub fn Game.show(self) -> Text {
 
 pub spec fn Game.is_solved_by(self, line: Str) -> Bool {
   guess.spells(guess.typed_words(line), @puzzle.hidden)
+}
+
+pub spec fn is_dead_end(line: Str, played: Puzzle) -> Bool {
+  any top: List<Task> {
+    guess.spells(guess.typed_words(line), top) and played.is_dead_end(top)
+  }
 }
 
 pub spec fn is_leaving(line: Str) -> Bool {
@@ -97,6 +105,9 @@ pub fn Game.reply(edit self, line: Str) -> Text {
   // Leaving the game ends it, and so does typing the solution, but nothing else does.
   claim @is_over == (old @is_over or is_leaving(line) or @is_solved_by(line))
 
+  // Nobody is sent down a dead end without a warning.
+  claim if is_dead_end(line, old @puzzle) { result.ends_with(dead_end_warning) }
+
   // Hints, checks, guesses and uncovering leave the notes alone.
   claim if not is_about_notes(line) { identical(@notes, old @notes) }
 
@@ -123,6 +134,7 @@ pub fn Game.reply(edit self, line: Str) -> Text {
 fn Game.check(edit self, line: Str) -> Text {
   claim @is_over == (old @is_over or @is_solved_by(line))
   claim if @is_solved_by(line) { succeeds }
+  claim if is_dead_end(line, @puzzle) { succeeds and result.ends_with(dead_end_warning) }
 
   board = @puzzle.board
   tasks = guess.parse(line, board.ranges)

@@ -72,8 +72,14 @@ fn check_guess(edit sitting: Game, top: [Task]) {
     expect sentence
       == "No: tick {tick} shows {shown} running, but your guess has {guessed} running."
   } else {
-    expect below_rows
-      == ["No visible tick contradicts that so far. Now try to add rank {top.size + 1}."]
+    var expected: List<Text> = [
+      "No visible tick contradicts that so far. Now try to add rank {top.size + 1}.",
+    ]
+    if reader.ranges(sitting.show()) != Level.easy.ranges() {
+      expected.push("It may still be wrong, and only fail when you try the ranks below.")
+    }
+
+    expect below_rows.join("\n") == expected.join("\n")
   }
 }
 
