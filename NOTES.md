@@ -14,6 +14,7 @@
    are enough to show the mistake.
 10. Hints and guesses add no notes, and notes never affect how a guess is judged.
 11. No tick is uncovered that the group didn't ask for, and none is hidden again during the sitting.
+12. A dead end is always warned of, and the warning gives nothing away.
 
 ## Other rules
 - A hint builds on the ranks above, even if the players skipped them. So skipping to the last rank
@@ -27,7 +28,8 @@
   and gets no tick.
 - Top ranks are judged only on the tasks that they list, and not on whether they leave room for the
   others. There's no limit on guesses.
-- Top ranks that fit the visible ticks may still be wrong, except in an easy puzzle.
+- Top ranks that fit the visible ticks may still be wrong, except in an easy puzzle. On medium and
+  hard the reply always says so, even if they're right or the puzzle has no dead end.
 - The hidden tasks have different periods, and none of their work is dropped. Players aren't told
   this, so no hint relies on it, and the solution is the only one even without it.
 - After the last hint about rank N, `hint N` starts that rank's hints again.

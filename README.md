@@ -70,7 +70,8 @@ stay hidden, so a request that would make more than 31 visible in all is refused
 | medium | 4 | 5 to 14 | 1 to 3 | 3 times or more | up to 3 |
 | hard | 5 | 6 to 18 | 1 to 4 | twice or more | up to 12 |
 
-A dead end is a wrong choice of top ranks that fits the clues, and only fails further down.
+A dead end is a wrong choice of top ranks that fits the clues, and only fails further down. So on
+medium and hard, the game warns you that top ranks which fit may still be wrong.
 
 ## How it works
 
@@ -115,6 +116,8 @@ are proved.
 - The solution is accepted, and its top ranks are never called wrong. Any other full answer is given
   a visible tick at which its schedule differs from the hidden one.
 - That tick is the earliest visible one at which the guess is wrong about a task that it lists.
+- The reply to a dead end ends with a warning. That right top ranks get the same reply is only
+  tested.
 - Typing the solution, `give up` or `quit` ends the game, and no other line does.
 
 **Hints**

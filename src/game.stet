@@ -4,7 +4,7 @@ import ./hints { Hint, Question }
 import ./mistakes
 import ./note { Field, Refusal }
 import ./notebook { Notebook }
-import ./puzzle { Puzzle }
+import ./puzzle { Level, Puzzle }
 import ./schedule { Name, Task, Tick, Ticks, tick_count }
 import ./solver { Board, Ranges }
 import ./span
@@ -111,7 +111,7 @@ pub fn Game.reply(edit self, line: Str) -> Text {
   // Hints, checks, guesses and uncovering leave the notes alone.
   claim if not is_about_notes(line) { identical(@notes, old @notes) }
 
-  proof start_of_a_line(line, @puzzle.hidden)
+  proof start_of_a_line(line)
   command = line.lower_ascii()
   words = command.words().list()
   match words {
@@ -138,9 +138,13 @@ fn Game.check(edit self, line: Str) -> Text {
 
   board = @puzzle.board
   tasks = guess.parse(line, board.ranges)
+  prove if @puzzle.is_dead_end(tasks) { @puzzle.level.max_dead_ends > 0 } by {
+    puzzle.level_allows_dead_end(@puzzle, tasks)
+  }
+
   match guess.judge(board, tasks) {
     :solved => @end("{view.solution(board, tasks)}\n\nSolved!")
-    :fits_so_far => "{view.comparison(board, tasks)}\nNo visible tick contradicts that so far. Now try to add rank {tasks.size + 1}."
+    :fits_so_far => "{view.comparison(board, tasks)}\n{explain_fit(tasks.size, @puzzle.level)}"
     :contradicts(tick) => "{view.comparison(board, tasks)}\n{view.pointer(tick)}\n{explain_conflict(board, tasks, tick)}"
   }
 }
@@ -261,6 +265,12 @@ fn answer(task: Task, rank: Int, question: Question) -> Text {
     :period => "{letter(task.name)}'s period is {task.period}."
     :cost => "{letter(task.name)}'s cost is {task.cost}."
   }
+}
+
+// The warning goes by the level alone, or it would tell the players whether their ranks are right.
+fn explain_fit(ranks: Size, level: Level) -> Text {
+  advice = "No visible tick contradicts that so far. Now try to add rank {ranks + 1}."
+  if level.max_dead_ends > 0 { "{advice}\n{dead_end_warning}" } else { advice }
 }
 
 fn explain_conflict(board: Board, tasks: [Task], tick: Tick) -> Text {

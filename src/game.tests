@@ -2,7 +2,6 @@
 import random
 import ./model
 import ./note { Note }
-import ./puzzle { Level }
 import ./reader
 import ./timeline { Slot }
 

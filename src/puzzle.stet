@@ -29,7 +29,11 @@ pub fn Level.ranges(self) -> Ranges {
 fn Level.max_steps(self) -> Int { @ranges().task_count + 1 + @max_dead_ends }
 
 // Only proofs can read the hidden tasks, so no hint or verdict can depend on them.
-pub type Puzzle { pub readonly board: Board, pub readonly hidden: ProofOnly<List<Task>> }
+pub type Puzzle {
+  pub readonly level: Level,
+  pub readonly board: Board,
+  pub readonly hidden: ProofOnly<List<Task>>,
+}
   // There's exactly one solution within the ranges.
   claim @board.is_solution(@hidden)
   claim every answer: List<Task> { @board.is_solution(answer) == (answer == @hidden) }
@@ -38,9 +42,13 @@ pub type Puzzle { pub readonly board: Board, pub readonly hidden: ProofOnly<List
   claim @board.clues.matches(@hidden)
   claim 2 * @board.clues.shown.count_ones() < 64
 
+  // It never takes more steps than its level allows, whichever ticks are uncovered.
+  claim @board.ranges == @level.ranges() and @board.fits_at_most([], @level.max_steps())
+
 // True if the puzzle has the level's ranges, and is no harder than the level allows.
 pub spec fn Puzzle.is_at(self, level: Level) -> Bool {
-  @board.ranges == level.ranges()
+  @level == level
+    and @board.ranges == level.ranges()
     and shows_each_task(@board, level.min_sightings)
     and every tops: List<List<Task>> {
       if tops.all_distinct(top => top) and every top in tops { @is_dead_end(top) } {
@@ -94,10 +102,10 @@ pub fn Puzzle.uncover(edit self, ticks: Ticks) -> Bool {
   if shown.count_ones() > max_shown { return false }
 
   fuller = Board { ..@board, clues: Timeline.of(@solve()).hiding(~shown) }
-  prove every answer: List<Task> {
-    if fuller.is_solution(answer) { @board.is_solution(answer) }
+  prove every top: List<Task> {
+    if fuller.fits(top) { @board.fits(top) }
   } by {
-    more_clues_allow_less(@board.clues, fuller.clues, @hidden, answer)
+    more_clues_allow_less(@board.clues, fuller.clues, @hidden, top)
   }
 
   @board = fuller
@@ -125,7 +133,7 @@ fn Puzzle.of(tasks: [Task], level: Level, edit rng: random.Rng) -> Puzzle? {
 
   if board.clues.shown.count_ones() > max_shown { return none }
   prove board.is_solution(tasks)
-  puzzle = Puzzle { board, hidden: proof_only(tasks) }
+  puzzle = Puzzle { level, board, hidden: proof_only(tasks) }
   prove every tops: List<List<Task>> {
     if tops.all_distinct(top => top) and every top in tops { puzzle.is_dead_end(top) } {
       tops.size <= level.max_dead_ends

@@ -1,9 +1,9 @@
 part of game
 
 // A guess starts with a comma or with a task's letter by itself, and no command does.
-proof fn start_of_a_line(line: Str, top: [Task]) {
+proof fn start_of_a_line(line: Str) {
   spec words = line.lower_ascii().word_list()
-  claim if words.size > 0 and guess.spells(guess.typed_words(line), top) {
+  claim if words.size > 0 and any top: List<Task> { guess.spells(guess.typed_words(line), top) } {
     words[0][0] == ',' or (words[0][0] is 'a'..='e' and (words[0].size == 1 or words[0][1] == ','))
   }
 
@@ -28,6 +28,6 @@ pub fn notes_give_nothing_away(edit one: Game, edit other: Game, line: Str) -> B
   proved require is_about_notes(line) and identical(one.notes, other.notes)
   claim result and identical(one.notes, other.notes)
 
-  proof start_of_a_line(line, [])
+  proof start_of_a_line(line)
   one.reply(line) == other.reply(line)
 }

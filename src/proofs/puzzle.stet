@@ -25,3 +25,10 @@ proof fn more_clues_allow_less(fewer: Timeline, more: Timeline, tasks: [Task], t
   require more.allows(top)
   claim fewer.allows(top)
 }
+
+pub proof fn level_allows_dead_end(puzzle: Puzzle, top: List<Task>) {
+  require puzzle.is_dead_end(top)
+  claim puzzle.level.max_dead_ends > 0
+
+  dead_ends_take_steps(puzzle, [top], 0, puzzle.level.max_steps())
+}
