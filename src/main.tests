@@ -210,9 +210,9 @@ test "a refused note is told why, and changes nothing" with scenarios {
       > note B rank 2
       Note 1: B's rank is 2.
       > note C rank 2
-      That would leave no possible answer.
+      That clashes with your earlier notes. Type check to see if they're true.
       > note B rank not 2
-      That would leave no possible answer.
+      That clashes with your earlier notes. Type check to see if they're true.
       > note C rank 1
       Note 2: C's rank is 1.
       > erase
@@ -281,7 +281,7 @@ test "the table shows only the ranks that leave room for the other tasks" with s
       > note D rank 1 2
       Note 2: D's rank is 1 or 2.
       > note A rank 1 2
-      That would leave no possible answer.
+      That clashes with your earlier notes. Type check to see if they're true.
       > note C rank not 3 4
       Note 3: C's rank isn't 3 or 4.
       > note E period 11
@@ -796,6 +796,36 @@ test "on medium, the warning comes until the last rank is added" with scenarios 
         D  has rank 4, period 9 and cost 3
 
       Solved!
+      """,
+  )
+}
+
+test "a note that's only refused because of the others is told so" with scenarios {
+  check_sitting(
+    "7",
+    """
+      > note B rank 2
+      Note 1: B's rank is 2.
+      > note B rank 1
+      That clashes with your earlier notes. Type check to see if they're true.
+      > note B cost not 1 2 3
+      That would leave no possible answer.
+      > note C rank 2
+      That clashes with your earlier notes. Type check to see if they're true.
+      > check
+      Note 1 is wrong. Study ticks 1, 6, 8 and 31.
+      > erase 1
+      Erased note 1.
+      > note B rank 1
+      Note 2: B's rank is 1.
+      > note C period 9 10
+      Note 3: C's period is 9 or 10.
+      > note C period not 9
+      Note 4: C's period isn't 9.
+      > note C period not 10
+      That clashes with your earlier notes. Type check to see if they're true.
+      > check
+      Your notes are all true.
       """,
   )
 }
