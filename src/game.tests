@@ -253,8 +253,10 @@ test "notes are kept, refused, erased and listed as the model says" (number: u64
     // Half are about ranks, since those affect each other.
     noted = model.random_note(edit rng, ranges, [:rank, :rank, :period, :cost])
     reply = sitting.reply(reader.typed_note(noted, ranges))
-    if model.possible(ranges, notes + [noted], noted.name, noted.field).is_empty() {
+    if model.possible(ranges, [noted], noted.name, noted.field).is_empty() {
       expect reply == "That would leave no possible answer."
+    } else if model.possible(ranges, notes + [noted], noted.name, noted.field).is_empty() {
+      expect reply == "That clashes with your earlier notes. Type check to see if they're true."
     } else {
       taken += 1
       verb = if noted.is_negated { "isn't" } else { "is" }
@@ -282,6 +284,17 @@ test "notes are kept, refused, erased and listed as the model says" (number: u64
   }
 
   expect sitting.reply("notes") == "{listed}\n{expected_table(ranges, notes).join("\n")}"
+}
+
+test "a true note is never called impossible, whatever was noted before" (number: u64, seed: u64) {
+  played = Puzzle.new(each(Level.all), number)
+  (ranges, solution) = (played.board.ranges, played.solve())
+  var sitting = Game.new(played), rng = random.new(seed)
+  for _ in 0..30 {
+    noted = model.random_note(edit rng, ranges, Field.all)
+    reply = sitting.reply(reader.typed_note(noted, ranges))
+    if model.obeys(solution, [noted]) { expect reply != "That would leave no possible answer." }
+  }
 }
 
 test "erase takes one note's number, and nothing else" {
