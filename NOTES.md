@@ -15,6 +15,7 @@
 10. Hints and guesses add no notes, and notes never affect how a guess is judged.
 11. No tick is uncovered that the group didn't ask for, and none is hidden again during the sitting.
 12. A dead end is always warned of, and the warning gives nothing away.
+13. A note that could be true is never told that it would leave no possible answer.
 
 ## Other rules
 - A hint builds on the ranks above, even if the players skipped them. So skipping to the last rank
@@ -36,7 +37,8 @@
 - Notes last for the sitting. They're numbered from 1, and no number is reused. There's no limit on
   them, and one that adds nothing to the others is still kept.
 - A refused note changes nothing. It's told the first of these: it isn't of the form, its task is
-  unknown, a value is out of range, or no answer would obey it and the other notes, ticks aside.
+  unknown, a value is out of range, no answer would obey it, or it clashes with the other notes.
+  Ticks play no part, so a clash doesn't say which of the notes is false.
 - Case is ignored in every command, but commas only in a guess or a note. Any line whose first word
   is `erase`, and that isn't just that and a note's number, gets `There's no such note.`
 - `check` gives the earliest tick that's enough by itself, or else a list from which no tick can be

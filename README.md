@@ -132,7 +132,8 @@ are proved.
 - A note is read as the task, field and values that were typed, and every note of the right form
   within the ranges can be read. Which complaint any other note gets is only tested.
 - A note is kept just when some answer obeys it and the other notes, and it gets a number that no
-  note has had. Otherwise nothing changes.
+  note has had. Otherwise nothing changes. It's called impossible just when no answer obeys it
+  alone, and any other that isn't kept is said to clash with the earlier notes.
 - Erasing a note removes just that one. Reading the number after `erase` is only tested.
 - The table has a value just when some answer within the ranges has it and obeys every note.
 - `note`, `notes` and `erase` give nothing away: what they say and do depends only on the ranges and

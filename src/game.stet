@@ -232,7 +232,13 @@ fn take_note(edit notes: Notebook, line: Str) -> Text {
     return explain_refusal(refusal, notes.ranges)
   }
 
-  entry = notes.add(noted) else return "That would leave no possible answer."
+  entry = notes.add(noted) catch conflict {
+    return match conflict {
+      :impossible => "That would leave no possible answer."
+      :clashes => "That clashes with your earlier notes. Type check to see if they're true."
+    }
+  }
+
   view.note_line(entry)
 }
 

@@ -46,22 +46,33 @@ pub fn Notebook.new(ranges: Ranges) -> Notebook {
   Notebook { ranges }
 }
 
-// Returns none if the note would leave no possible answer.
-pub fn Notebook.add(edit self, noted: Note) -> Entry? {
-  claim (result is not none) == any answer: List<Task> {
+// A note may leave no answer all by itself, or only together with the other notes.
+pub type Conflict = impossible | clashes
+
+pub fn Notebook.add(edit self, noted: Note) -> Entry {
+  claim succeeds == any answer: List<Task> {
     is_possible(answer, @ranges, old @entries) and noted.is_obeyed_by(answer)
   }
 
-  claim if result is some(entry) {
-    @entries == old @entries + [entry]
-      and entry.note == noted
-      and entry.number == old @last_number + 1
-      and @last_number == entry.number
+  // A note that could be true is never called impossible.
+  claim (fails :impossible) == not any answer: List<Task> {
+    is_possible(answer, @ranges, []) and noted.is_obeyed_by(answer)
+  }
+
+  claim if succeeds {
+    @entries == old @entries + [result]
+      and result.note == noted
+      and result.number == old @last_number + 1
+      and @last_number == result.number
   } else {
     identical(self, old self)
   }
 
-  if not @has_room_for(noted) { return none }
+  if not @has_room_for(noted) {
+    if Notebook.new(@ranges).has_room_for(noted) { fail Conflict.clashes }
+    fail Conflict.impossible
+  }
+
   @last_number += 1
   entry = Entry { number: @last_number, note: noted }
   @entries.push(entry)
