@@ -131,7 +131,7 @@ test "a hint says where to look, and the next says what's there" with scenarios 
         "Study tick 44.",
         "That's enough to tell A's cost, once the ranks above are in place.",
         "A's cost is 1.",
-        "That was the last hint. Type your answer!",
+        "That was the last hint about rank 3. Type hint 1 for those that you skipped.",
         "The ranks are 1 to 3.",
         "The ranks are 1 to 3.",
       ]
@@ -429,11 +429,11 @@ test "a fact that was passed over counts as given" with scenarios {
       > hint 3
       A has rank 3.
       > hint
-      That was the last hint. Type your answer!
+      That was the last hint about rank 3. Type hint 1 for those that you skipped.
       > erase 2
       Erased note 2.
       > hint
-      That was the last hint. Type your answer!
+      That was the last hint about rank 3. Type hint 1 for those that you skipped.
       > hint 1
       Study ticks 1, 6, 8 and 31.
       That's enough to tell which task has rank 1.
@@ -826,6 +826,114 @@ test "a note that's only refused because of the others is told so" with scenario
       That clashes with your earlier notes. Type check to see if they're true.
       > check
       Your notes are all true.
+      """,
+  )
+}
+
+test "the hints only run out once every fact has been given" with scenarios {
+  check_sitting(
+    "7",
+    """
+      > hint
+      Study ticks 1, 6, 8 and 31.
+      That's enough to tell which task has rank 1.
+      > hint
+      B has rank 1.
+      > hint
+      Study ticks 8 and 9.
+      That's enough to tell B's period.
+      > hint
+      B's period is 9.
+      > hint
+      Study tick 56.
+      That's enough to tell B's cost.
+      > hint
+      B's cost is 3.
+      > hint
+      Study ticks 6, 8 and 14.
+      That's enough to tell which task has rank 2, once the ranks above are in place.
+      > hint 3
+      A has rank 3.
+      > hint
+      Study ticks 8 and 44.
+      That's enough to tell A's period, once the ranks above are in place.
+      > hint
+      A's period is 8.
+      > hint
+      Study tick 44.
+      That's enough to tell A's cost, once the ranks above are in place.
+      > hint
+      A's cost is 1.
+      > hint
+      That was the last hint about rank 3. Type hint 2 for those that you skipped.
+      > hint 2
+      Study ticks 6, 8 and 14.
+      That's enough to tell which task has rank 2, once the ranks above are in place.
+      > hint
+      C has rank 2.
+      > hint
+      Study ticks 6, 8 and 51.
+      That's enough to tell C's period, once the ranks above are in place.
+      > hint
+      C's period is 10.
+      > hint
+      Study tick 14.
+      That's enough to tell C's cost, once the ranks above are in place.
+      > hint
+      C's cost is 3.
+      > hint
+      A has rank 3.
+      > hint
+      Study ticks 8 and 44.
+      That's enough to tell A's period, once the ranks above are in place.
+      > hint
+      A's period is 8.
+      > hint
+      Study tick 44.
+      That's enough to tell A's cost, once the ranks above are in place.
+      > hint
+      A's cost is 1.
+      > hint
+      That was the last hint. Type your answer!
+      """,
+  )
+}
+
+test "after the last rank, facts that were passed over aren't offered again" with scenarios {
+  check_sitting(
+    "7",
+    """
+      > note B rank 1
+      Note 1: B's rank is 1.
+      > note B period 9
+      Note 2: B's period is 9.
+      > note B cost 3
+      Note 3: B's cost is 3.
+      > hint
+      Study ticks 6, 8 and 14.
+      That's enough to tell which task has rank 2, once the ranks above are in place.
+      > hint 3
+      A has rank 3.
+      > hint
+      Study ticks 8 and 44.
+      That's enough to tell A's period, once the ranks above are in place.
+      > hint
+      A's period is 8.
+      > hint
+      Study tick 44.
+      That's enough to tell A's cost, once the ranks above are in place.
+      > hint
+      A's cost is 1.
+      > hint
+      That was the last hint about rank 3. Type hint 2 for those that you skipped.
+      > note C rank 3
+      Note 4: C's rank is 3.
+      > hint
+      Note 4 is wrong. Study ticks 6, 8 and 14.
+      > erase 4
+      Erased note 4.
+      > hint
+      That was the last hint about rank 3. Type hint 2 for those that you skipped.
       """,
   )
 }
