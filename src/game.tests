@@ -191,6 +191,38 @@ test "a hint says so when a wrong choice only fails further down" {
   check_every_hint(Game.new(Puzzle.new(each(:medium, :hard), 42)))
 }
 
+// `given` has the facts that have been told or passed over, counted from 0 in the order of the
+// hints.
+fn last_hint(given: Set<Int>, task_count: Int) -> Text {
+  for rank in 1..=task_count {
+    if not given.has_all(Set.of([3 * rank - 3, 3 * rank - 2, 3 * rank - 1])) {
+      return "That was the last hint about rank {task_count}. Type hint {rank} for those that you skipped."
+    }
+  }
+
+  "That was the last hint. Type your answer!"
+}
+
+// Lists the hints that a group with no notes gets, each with its fact.
+fn hint_script(played: Puzzle) -> List<(Int, Text)> {
+  var plain = Game.new(played), script = List<(Int, Text)>()
+  for fact in 0..3 * played.board.ranges.task_count {
+    first = plain.reply("hint")
+    script.push((fact, first))
+    if first.starts_with("Study") { script.push((fact, plain.reply("hint"))) }
+  }
+
+  script
+}
+
+// Returns the hint at this place in the script, and moves on.
+fn next_in_script(script: [(Int, Text)], edit at: Int, edit given: Set<Int>) -> Text {
+  (fact, text) = script.get(at) else return last_hint(given, script[at - 1].0 / 3 + 1)
+  if not text.starts_with("Study") { given.add(fact) }
+  at += 1
+  text
+}
+
 type Rank = Int where 0 <= it <= 6
 type Request = next | about(Rank) | other_line
 
@@ -198,16 +230,16 @@ test "hints come in order, from wherever they were skipped to" (level: Level, re
   played = Puzzle.new(level, 42)
   count = played.board.ranges.task_count
 
-  // These are all of the hints in order, with their ranks. The last rank has one fewer.
-  var in_order = Game.new(played), script = List<(Int, Text)>()
-  for at in 0..6 * count - 1 { script.push((at / 6 + 1, in_order.reply("hint"))) }
+  // Each rank has six hints, but the last has one fewer.
+  script = hint_script(played)
+  expect script.size == 6 * count - 1
 
-  var sitting = Game.new(played), at = 0
+  var sitting = Game.new(played), at = 0, given = Set<Int>()
   for request in requests {
     line = match request {
       :next => "hint"
       :about(rank) if 1 <= rank <= count => {
-        if script.get(at)?.0 != rank { at = 6 * (rank - 1) }
+        if at == script.size or at / 6 + 1 != rank { at = 6 * (rank - 1) }
         "hint {rank}"
       }
       :about(rank) => {
@@ -220,9 +252,7 @@ test "hints come in order, from wherever they were skipped to" (level: Level, re
       }
     }
 
-    expect sitting.reply(line)
-      == (script.get(at)?.1 else "That was the last hint. Type your answer!")
-    at += 1
+    expect sitting.reply(line) == next_in_script(script, edit at, edit given)
   }
 }
 
@@ -391,15 +421,7 @@ fn is_known(fact: Int, solution: [Task], ranges: Ranges, notes: [Note]) -> Bool 
 test "hint stops at a false note, and passes over what the table settles" (number: u64, seed: u64) {
   played = Puzzle.new(each(Level.all), number)
   (ranges, solution) = (played.board.ranges, played.solve())
-
-  // These are the hints that a group with no notes gets, each with its fact.
-  var plain = Game.new(played), script = List<(Int, Text)>()
-  for fact in 0..3 * solution.size {
-    first = plain.reply("hint")
-    script.push((fact, first))
-    if first.starts_with("Study") { script.push((fact, plain.reply("hint"))) }
-  }
-
+  script = hint_script(played)
   var sitting = Game.new(played), rng = random.new(seed), notes = List<Note>(), at = 0
   while at <= script.size {
     noted = model.random_note(edit rng, ranges, Field.all)
@@ -418,6 +440,39 @@ test "hint stops at a false note, and passes over what the table settles" (numbe
     expect sitting.reply("hint")
       == (script.get(at)?.1 else "That was the last hint. Type your answer!")
     at += 1
+  }
+}
+
+// Each round takes a few true notes, skips to a rank, and follows the hints, often to their end.
+test "the last hint names the first rank with a fact not yet given" (number: u64, seed: u64) {
+  played = Puzzle.new(each(Level.all), number)
+  (ranges, solution, script) = (played.board.ranges, played.solve(), hint_script(played))
+  var sitting = Game.new(played), rng = random.new(seed), given = Set<Int>(), at = 0, taken = 0
+  for _ in 0..6 {
+    var notes = List<Note>()
+    for _ in 0..rng.below(2 * solution.size) {
+      (name, field) = (rng.below(solution.size), Field.all[rng.below(3)])
+      noted = Note { name, field, values: u64(1) << (model.value_of(solution, name, field) - 1) }
+      _ = sitting.reply(reader.typed_note(noted, ranges))
+      notes.push(noted)
+    }
+
+    place = rng.below(solution.size)
+    if at == script.size or at / 6 != place { at = 6 * place }
+    expect sitting.reply("hint {place + 1}") == next_in_script(script, edit at, edit given)
+    for _ in 0..rng.below(12) {
+      while at < script.size and is_known(script[at].0, solution, ranges, notes) {
+        given.add(script[at].0)
+        at += 1
+      }
+
+      expect sitting.reply("hint") == next_in_script(script, edit at, edit given)
+    }
+
+    for _ in notes {
+      taken += 1
+      expect sitting.reply("erase {taken}") == "Erased note {taken}."
+    }
   }
 }
 
