@@ -16,6 +16,7 @@
 11. No tick is uncovered that the group didn't ask for, and none is hidden again during the sitting.
 12. A dead end is always warned of, and the warning gives nothing away.
 13. A note that could be true is never told that it would leave no possible answer.
+14. The hints are only said to have run out once every fact has been given in the sitting.
 
 ## Other rules
 - A hint builds on the ranks above, even if the players skipped them. So skipping to the last rank
@@ -34,6 +35,9 @@
 - The hidden tasks have different periods, and none of their work is dropped. Players aren't told
   this, so no hint relies on it, and the solution is the only one even without it.
 - After the last hint about rank N, `hint N` starts that rank's hints again.
+- After the last rank's hints, `hint` names the first rank with a fact not yet given, if there is
+  one, and doesn't go there. Naming a fact's ticks doesn't give it, and nor does a note that settles
+  it, until `hint` passes over it.
 - Notes last for the sitting. They're numbered from 1, and no number is reused. There's no limit on
   them, and one that adds nothing to the others is still kept.
 - A refused note changes nothing. It's told the first of these: it isn't of the form, its task is

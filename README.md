@@ -31,8 +31,8 @@ them, as here in easy puzzle 7, where `.` is hidden and `-` is idle:
     Study ticks 1, 6, 8 and 31.
     That's enough to tell which task has rank 1.
 
-Another `hint` says what those ticks prove, and `hint 2` skips to rank 2. There are also `show`,
-`help`, `give up` and `quit`.
+Another `hint` says what those ticks prove, and `hint 2` skips to rank 2. After the last rank,
+`hint` points you back to any that you skipped. There are also `show`, `help`, `give up` and `quit`.
 
 The game can keep your notes for the sitting, and check them:
 
@@ -157,7 +157,7 @@ are proved.
   ruler, the list of clues, the solution's chart, the replies to wrong guesses, and every hint.
 - The printed notes, table and checks, which tests compare with a plain model at every level.
 - The replies to `reveal`, and the sheets, guesses, hints and checks that are printed after it.
-- The order of the hints, and how they follow the notes.
+- The order of the hints, how they follow the notes, and which skipped rank the last one names.
 - The commands, the prompt and the exit codes.
 - That a level and a number always give the same puzzle. The first 200 of each level are pinned.
 - That some of a level's puzzles reach both of its limits. Most medium and hard ones have fewer dead

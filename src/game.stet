@@ -40,6 +40,7 @@ pub type Game {
   puzzle: Puzzle,
   notes: Notebook,
   next_hint: Size = 0,
+  facts_given: Set<Int> = Set(),  // Those that were told or passed over, numbered in order from 0.
   pub readonly is_over: Bool = false,
 }
   claim @next_hint <= @puzzle.board.ranges.task_count * hints_per_rank
@@ -99,8 +100,10 @@ pub fn Game.reply(edit self, line: Str) -> Text {
     }
   }
 
-  // Only asking for a hint moves the hints.
-  claim if line.lower_ascii().word_list().first() != "hint".bytes { @next_hint == old @next_hint }
+  // Only asking for a hint moves the hints, or gives a fact.
+  claim if line.lower_ascii().word_list().first() != "hint".bytes {
+    @next_hint == old @next_hint and identical(@facts_given, old @facts_given)
+  }
 
   // Leaving the game ends it, and so does typing the solution, but nothing else does.
   claim @is_over == (old @is_over or is_leaving(line) or @is_solved_by(line))
@@ -166,7 +169,7 @@ fn Game.hint_from_notes(edit self) -> Text {
   solution = @puzzle.solve()
   while solution.get(@next_hint / hints_per_rank) is some(task) {
     if not is_settled(@notes, task.name, @next_question()) { break }
-    @next_hint += 2 - @next_hint % 2
+    @finish_fact()
   }
 
   @hint()
@@ -189,19 +192,39 @@ fn Game.next_question(self) -> Question { Question.all[@next_hint % hints_per_ra
 
 fn Game.hint(edit self) -> Text {
   place = @next_hint / hints_per_rank
-  if place == @puzzle.board.ranges.task_count { return "That was the last hint. Type your answer!" }
+  if place == @puzzle.board.ranges.task_count { return @end_of_hints() }
 
   question = @next_question()
   hint = hints.find(@puzzle, place, question)
-  if @next_hint % 2 == 0 {
-    @next_hint += 1
 
-    // There's nowhere to look for the last rank's task, which is just the one that's left.
-    if hint.evidence != 0 { return where_to_look(hint, place + 1, question) }
+  // There's nowhere to look for the last rank's task, which is just the one that's left.
+  if @next_hint % 2 == 0 and hint.evidence != 0 {
+    @next_hint += 1
+    return where_to_look(hint, place + 1, question)
   }
 
-  @next_hint += 1
+  @finish_fact()
   answer(hint.task, place + 1, question)
+}
+
+// Counts the fact that the hints have reached as given, and moves on to the next.
+fn Game.finish_fact(edit self) {
+  require @next_hint < @puzzle.board.ranges.task_count * hints_per_rank
+
+  fact = @next_hint / 2
+  @facts_given.add(fact)
+  @next_hint = 2 * (fact + 1)
+}
+
+fn Game.end_of_hints(self) -> Text {
+  last_rank = @puzzle.board.ranges.task_count
+  for fact in 0..last_rank * Question.all.size {
+    if @facts_given.has(fact) { continue }
+    rank = fact / Question.all.size + 1
+    return "That was the last hint about rank {last_rank}. Type hint {rank} for those that you skipped."
+  }
+
+  "That was the last hint. Type your answer!"
 }
 
 fn Game.hint_about(edit self, word: Str) -> Text {
