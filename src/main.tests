@@ -574,7 +574,8 @@ test "a reveal that would leave half of the ticks visible is refused whole" with
       > reveal 0 23
       Most ticks have to stay hidden, so you can only uncover 18 more.
       > reveal 0 22
-      Uncovered ticks 0, 2, 3, 4, 5, 7, 10, 11, 12, 13, 15, 16, 17, 18, 19, 20, 21 and 22.
+      Uncovered ticks 0, 2, 3, 4, 5, 7, 10, 11, 12, 13, 15, 16, 17, 18, 19, 20, 21
+           and 22.
       tick   0          10         20         30         40         50         60
              0123456789 0123456789 0123456789 0123456789 0123456789 0123456789 0123
       shown  BBBCCCA-AB BBCCC-A-BB BCC....... .C.A...... ....-..... .C....BA.. .C.B
@@ -934,6 +935,64 @@ test "after the last rank, facts that were passed over aren't offered again" wit
       Erased note 4.
       > hint
       That was the last hint about rank 3. Type hint 2 for those that you skipped.
+      """,
+  )
+}
+
+test "a long list of ticks goes on in an indented line" with scenarios {
+  check_sitting(
+    "1865",
+    """
+      > reveal 25 50
+      Uncovered ticks 25, 26, 27, 29, 31, 33, 34, 35, 37, 38, 39, 41, 42, 43, 44, 46
+           and 47.
+      tick   0          10         20         30         40         50         60
+             0123456789 0123456789 0123456789 0123456789 0123456789 0123456789 0123
+      shown  .BC....... ......C... A....--B-- A-C---B--- AC---B--C- A...B..... ....
+      > show
+      3 tasks, A to C, share one processor. Find each one's
+        period, 4 to 10: it gets a job at tick 0, and another every period
+        cost, 1 to 3: each job needs that many ticks of running time
+        rank, 1 to 3: no two are the same, and 1 is the highest priority
+      At each tick, the highest-priority task with work left runs, even if another is
+      halfway through a job. Work still left when a task's next job comes is dropped.
+
+      tick   0          10         20         30         40         50         60
+             0123456789 0123456789 0123456789 0123456789 0123456789 0123456789 0123
+      shown  .BC....... ......C... A....--B-- A-C---B--- AC---B--C- A...B..... ....
+
+        A  runs at ticks 20, 30, 40 and 50
+        B  runs at ticks 1, 27, 36, 45 and 54
+        C  runs at ticks 2, 16, 32, 41 and 48
+        -  nothing runs at ticks 25, 26, 28, 29, 31, 33, 34, 35, 37, 38, 39, 42, 43,
+           44, 46, 47 and 49
+        .  is hidden, and could be any task or none
+      """,
+  )
+}
+
+test "a line of exactly 80 columns stays whole" with scenarios {
+  check_sitting(
+    "1",
+    """
+      > reveal 0 19
+      Uncovered ticks 0, 1, 2, 3, 4, 5, 6, 7, 8, 9, 10, 12, 14, 15, 16, 17, 18 and 19.
+      tick   0          10         20         30         40         50         60
+             0123456789 0123456789 0123456789 0123456789 0123456789 0123456789 0123
+      shown  ACCBABCCAB B-ACCBABCC ......C.A. .....B..C. .......... ..AB..AB.. AC.B
+      """,
+  )
+}
+
+test "a line of 81 columns is broken" with scenarios {
+  check_sitting(
+    "--level hard 286",
+    """
+      > note B rank 1
+      Note 1: B's rank is 1.
+      > check
+      Note 1 is wrong. Study ticks 1, 7, 12, 18, 21, 29, 30, 39, 40, 50, 53, 57 and
+           58.
       """,
   )
 }
