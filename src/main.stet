@@ -25,6 +25,11 @@ fn main() -> u8 {
 }
 
 fn play(level: Level, number: u64) {
+  // Apart from the prompt, all that's printed goes out in lines of at most 80 columns.
+  claim before Console.print(line) { line.size <= 80 }
+  claim before io.write_stdout(prompt) { prompt == "> ".bytes }
+  claim never uses Console except [Console.print, io.write_stdout]
+
   var sitting = Game.new(Puzzle.new(level, number)), input = io.stdin()
   Console.print("Guess the Task Set: {level.name} puzzle {number}\n\n{sitting.show()}\n")
 

@@ -1,6 +1,8 @@
 // These tests run the real main on a simulated machine, and use only what it prints.
+import random
 import server/scenarios { CommandResult, run_command }
 import ./model
+import ./note { Field }
 import ./reader { line_after }
 
 fn with_tool(scene: fn()) { scenarios.run(main, autostart: false, scene) }
@@ -995,4 +997,41 @@ test "a line of 81 columns is broken" with scenarios {
            58.
       """,
   )
+}
+
+// The rule for long lines, a word at a time.
+fn broken(line: Str) -> Text {
+  var rows = List<Text>()
+  for word in line.split(' ') {
+    match rows.pop() {
+      none => rows.push(word)
+      some(row) if row.size + 1 + word.size <= 80 => rows.push("{row} {word}")
+      some(row) => rows.extend([row, "     {word}"])
+    }
+  }
+
+  rows.join("\n")
+}
+
+test "a sitting prints each reply whole, within 80 columns" (number: u64, seed: u64)
+    with scenarios {
+  level = each(Level.all)
+  var sitting = Game.new(Puzzle.new(level, number)), rng = random.new(seed)
+  var input = ""
+  var expected = "Guess the Task Set: {level.name} puzzle {number}\n\n{sitting.show()}\n\n"
+  for _ in 0..4 {
+    first = rng.below(44)
+    noted =
+      reader.typed_note(model.random_note(edit rng, level.ranges(), Field.all), level.ranges())
+    for line in ["reveal {first} {first + 20}", "show", noted, "notes", "check", "hint", "help"] {
+      input.add("{line}\n")
+      expected.add("{sitting.reply(line)}\n\n")
+    }
+  }
+
+  with_tool(() => {
+    printed = run_command("--level {level.name} {number}", input: input).stdout
+    expect printed.lines().filter(line => line.size > 80) == []
+    expect printed == expected.lines().map(line => broken(line) + "\n").join("")
+  })
 }
