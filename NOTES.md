@@ -17,6 +17,7 @@
 12. A dead end is always warned of, and the warning gives nothing away.
 13. A note that could be true is never told that it would leave no possible answer.
 14. The hints are only said to have run out once every fact has been given in the sitting.
+15. No line that a sitting prints is wider than 80 columns.
 
 ## Other rules
 - A hint builds on the ranks above, even if the players skipped them. So skipping to the last rank
@@ -56,6 +57,10 @@
   or two whole numbers, one is outside the timeline, or most ticks would no longer be hidden. That
   last reply says how many more can be uncovered, and ticks that are visible already don't count.
 - A number after `reveal` may have a sign, and any number of digits. So `reveal +07` is tick 7.
+- A longer line breaks at the last space that leaves at most 80 columns before it. That space is
+  dropped, and the rest is indented five spaces, under the same rule. The prompt doesn't count, as
+  the player's Enter ends its line. So pasted lines, or a copy made by `| tee`, can show a reply's
+  first line after the prompt.
 - When input isn't a terminal, there's no prompt or list of commands.
 - The exit code is 0 whether or not the puzzle is solved, 1 if input can't be read, and 2 for a bad
   command line. If output can't be written it's 101, or 141 for a closed pipe, or 1 if it was the

@@ -145,9 +145,11 @@ are proved.
 **Drawing**
 - The `shown` and `yours` rows put each tick's symbol in the right column. That each row is given
   the right timeline is only tested, as is the rest of the page.
+- Apart from the prompt, a sitting prints only lines of at most 80 columns. That a longer one always
+  has a space to break at, where it breaks, and that none of it is lost, are only tested.
 
 **Crashes**
-- No index or number in the game's own code goes out of range. The proofs don't rule out the five
+- No index or number in the game's own code goes out of range. The proofs don't rule out the six
   `panic` calls that are written there, a panic in a library, or running out of stack or memory.
 
 ## What's only tested

@@ -5,6 +5,7 @@ import cli
 import io
 import ./game { Game }
 import ./puzzle { Level, Puzzle }
+import ./view
 
 // A number that we pick is short enough to call across a room.
 const max_random_number = 99_999
@@ -31,20 +32,24 @@ fn play(level: Level, number: u64) {
   claim never uses Console except [Console.print, io.write_stdout]
 
   var sitting = Game.new(Puzzle.new(level, number)), input = io.stdin()
-  Console.print("Guess the Task Set: {level.name} puzzle {number}\n\n{sitting.show()}\n")
+  print("Guess the Task Set: {level.name} puzzle {number}\n\n{sitting.show()}\n")
 
   // With no keyboard, the output is a sheet that can be printed and passed around.
   is_interactive = Terminal.is_terminal(:input)
-  if is_interactive { Console.print("{game.help}\n") }
+  if is_interactive { print("{game.help}\n") }
 
   while not sitting.is_over {
     if is_interactive { io.write_stdout("> ") }
     bytes = input.read_line() else {
-      if is_interactive { Console.print("") }  // Ctrl-D leaves the cursor after the prompt.
+      if is_interactive { print("") }  // Ctrl-D leaves the cursor after the prompt.
       return
     }
 
     line = bytes.utf8_lossy()
-    if not line.is_blank() { Console.print("{sitting.reply(line)}\n") }
+    if not line.is_blank() { print("{sitting.reply(line)}\n") }
   }
+}
+
+fn print(text: Str) {
+  for line in view.screen_lines(text) { Console.print(line) }
 }

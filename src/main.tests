@@ -576,8 +576,8 @@ test "a reveal that would leave half of the ticks visible is refused whole" with
       > reveal 0 23
       Most ticks have to stay hidden, so you can only uncover 18 more.
       > reveal 0 22
-      Uncovered ticks 0, 2, 3, 4, 5, 7, 10, 11, 12, 13, 15, 16, 17, 18, 19, 20, 21
-           and 22.
+      Uncovered ticks 0, 2, 3, 4, 5, 7, 10, 11, 12, 13, 15, 16, 17, 18, 19, 20, 21 and
+           22.
       tick   0          10         20         30         40         50         60
              0123456789 0123456789 0123456789 0123456789 0123456789 0123456789 0123
       shown  BBBCCCA-AB BBCCC-A-BB BCC....... .C.A...... ....-..... .C....BA.. .C.B

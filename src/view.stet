@@ -5,6 +5,8 @@ import ./schedule { Name, Task, Tick, Ticks, tick_count }
 import ./solver { Board, Ranges }
 import ./timeline { Slot, Timeline }
 
+const screen_width = 80
+const hanging_indent = "     "
 const label_width = 7
 const group_size = 10
 
@@ -156,6 +158,28 @@ fn symbol(slot: Slot) -> Char {
   }
 }
 
+// Splits the text into lines, and breaks each that's too wide at the last space that it can. All
+// that the game prints is ASCII, so a byte is a column.
+pub fn screen_lines(text: Str) -> List<Text> {
+  claim every line in result { line.size <= 80 }
+
+  var lines = List<Text>()
+  for line in text.split('\n') {
+    var indent: Str = "", rest = line
+    while indent.size + rest.size > screen_width {
+      space = rest.bytes[..screen_width - indent.size + 1].find_last(' ')
+        else panic("no word is as wide as the screen")
+      lines.push(indent + rest[..space])
+      indent = hanging_indent
+      rest = rest[space + 1..]
+    }
+
+    lines.push(indent + rest)
+  }
+
+  lines
+}
+
 // Returns a phrase such as "ticks 3, 17 and 20".
 pub fn tick_list(ticks: Ticks) -> Text {
   numbers = schedule.list_ticks(ticks).map(tick => "{tick}")
@@ -172,3 +196,9 @@ fn series(take items: List<Text>, conjunction: Str) -> Text {
 
 expect tick_list(0b100) == "tick 2"
 expect tick_list(0b1011) == "ticks 0, 1 and 3"
+
+test "a line that was broken is broken again, with its indent counted" {
+  (first, second) = ("a".repeat(80), "b".repeat(73))
+  expect screen_lines("{first} {second} c") == [first, "     {second} c"]
+  expect screen_lines("{first} {second} cc d\n") == [first, "     {second}", "     cc d", ""]
+}
