@@ -63,6 +63,24 @@ test "at a terminal, each line is prompted for and answered at once" with scenar
   })
 }
 
+// Returns all that a terminal shows up to the first prompt.
+fn opening(arguments: Str) -> Text {
+  process = scenarios.start_command(arguments, has_terminal: true)
+  expect scenarios.becomes_true(1s, () => process.terminal_output().ends_with("\n> "))
+  screen = process.terminal_output().lines().join("\n")
+  process.close_input()
+  expect process.wait_for_exit(1s) == 0
+  screen
+}
+
+test "at a terminal, the timeline is still in sight at the first prompt" with scenarios {
+  with_tool(() => {
+    screen = opening("7")
+    expect screen.lines().last_items(24).any(line => line.starts_with("shown  "))
+    expect screen.contains("B 7 2, A 10 3") and screen.contains("help")
+  })
+}
+
 test "the end of input leaves the terminal on a fresh line" with scenarios {
   with_tool(() => {
     process = scenarios.start_command("7", has_terminal: true)
