@@ -81,6 +81,17 @@ test "at a terminal, the timeline is still in sight at the first prompt" with sc
   })
 }
 
+// A hard opening has no row to spare, so this also fails if the sheet ever grows.
+test "the opening has the whole sheet, and fits in 24 rows of 80" (number: u64) with scenarios {
+  arguments = "--level {each(Level.all).name} {number}"
+  with_tool(() => {
+    screen = opening(arguments)
+    expect screen.starts_with(run_command(arguments).stdout)
+    expect screen.lines().size <= 24
+    expect screen.lines().all(line => line.size <= 80)
+  })
+}
+
 test "the end of input leaves the terminal on a fresh line" with scenarios {
   with_tool(() => {
     process = scenarios.start_command("7", has_terminal: true)
