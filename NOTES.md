@@ -18,6 +18,7 @@
 13. A note that could be true is never told that it would leave no possible answer.
 14. The hints are only said to have run out once every fact has been given in the sitting.
 15. No line that a sitting prints is wider than 80 columns.
+16. At a terminal, all from the title to the first prompt fits in 24 rows, at every level.
 
 ## Other rules
 - A hint builds on the ranks above, even if the players skipped them. So skipping to the last rank
@@ -61,7 +62,7 @@
   dropped, and the rest is indented five spaces, under the same rule. The prompt doesn't count, as
   the player's Enter ends its line. So pasted lines, or a copy made by `| tee`, can show a reply's
   first line after the prompt.
-- When input isn't a terminal, there's no prompt or list of commands.
+- When input isn't a terminal, there's no prompt, and nothing about how to guess or `help`.
 - The exit code is 0 whether or not the puzzle is solved, 1 if input can't be read, and 2 for a bad
   command line. If output can't be written it's 101, or 141 for a closed pipe, or 1 if it was the
   prompt that failed.

@@ -161,6 +161,8 @@ are proved.
 - The replies to `reveal`, and the sheets, guesses, hints and checks that are printed after it.
 - The order of the hints, how they follow the notes, and which skipped rank the last one names.
 - The commands, the prompt and the exit codes.
+- That the opening fits in a terminal of 24 rows. A hard one fills them all, so it relies on each
+  list of clues taking one line. The widest in the first 150,000 hard puzzles has 59 columns.
 - That a level and a number always give the same puzzle. The first 200 of each level are pinned.
 - That some of a level's puzzles reach both of its limits. Most medium and hard ones have fewer dead
   ends, or none.

@@ -13,7 +13,13 @@ import ./view { letter }
 
 part proofs/game
 
-pub const help = """
+// Under a hard sheet, a terminal of 24 rows has room for just these two lines and the prompt.
+pub const how_to_start = """
+  Type a guess from rank 1 down, as a letter, a period and a cost for each task,
+  like B 7 2, A 10 3. Type help to list the commands.
+  """
+
+const help = """
   Type a guess from rank 1 down, as a letter, a period and a cost for each task:
     B 7 2, A 10 3, C 9 1
   To check your work so far, list only the top ranks. You can also type

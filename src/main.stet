@@ -36,7 +36,7 @@ fn play(level: Level, number: u64) {
 
   // With no keyboard, the output is a sheet that can be printed and passed around.
   is_interactive = Terminal.is_terminal(:input)
-  if is_interactive { print("{game.help}\n") }
+  if is_interactive { print(game.how_to_start) }
 
   while not sitting.is_over {
     if is_interactive { io.write_stdout("> ") }
