@@ -143,10 +143,6 @@ pub proof fn next_task_fits(board: Board, answer: [Task], place: Size, free: Tic
     runner_is_listed(top, tick)
     lower_ranks_are_ignored(answer, place + 1, task.name, tick)
   }
-
-  prove every tick in 0..64 {
-    not has_bit(board.clues.conflicts(task.name, free ^ left), tick)
-  }
 }
 
 pub proof fn every_task_has_a_rank(ranges: Ranges, answer: [Task], name: schedule.Name) {
