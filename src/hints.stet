@@ -3,10 +3,8 @@
 // The facts come in the order that a player would find them: from rank 1 down, and for each rank
 // its task, then that task's period, and then its cost. A hint builds on the facts before it.
 import ./puzzle { Puzzle }
-import ./schedule { Task, Ticks, max_tasks, only }
+import ./schedule { Task, Ticks, only }
 import ./solver { Board, Ranges }
-
-part proofs/hints
 
 pub type Question = name | period | cost
 
@@ -22,7 +20,7 @@ pub fn find(puzzle: Puzzle, place: Int, question: Question) -> Hint uses nothing
 
   // The evidence is enough by itself: no answer that fits it goes wrong first at this fact.
   claim every answer: List<Task> {
-    if showing_only(puzzle.board, result.evidence).is_solution(answer)
+    if puzzle.board.showing_only(result.evidence).is_solution(answer)
         and answer[..place] == puzzle.hidden[..place] {
       first_difference(answer[place], result.task) != question
     }
@@ -31,7 +29,7 @@ pub fn find(puzzle: Puzzle, place: Int, question: Question) -> Hint uses nothing
   // The players are warned just when a wrong choice for this rank fits the evidence.
   claim result.needs_lower_ranks == any task: Task {
     first_difference(task, result.task) == question
-      and showing_only(puzzle.board, result.evidence).fits(puzzle.hidden[..place] + [task])
+      and puzzle.board.showing_only(result.evidence).fits(puzzle.hidden[..place] + [task])
   }
 
   solution = puzzle.solve()
@@ -39,28 +37,28 @@ pub fn find(puzzle: Puzzle, place: Int, question: Question) -> Hint uses nothing
   board = puzzle.board
   wrong = wrong_tops(board.ranges, solution[..place], task, question)
   var evidence = board.clues.shown
-  steps = steps_to_rule_out(showing_only(board, evidence), wrong, Int.max_value())
+  steps = steps_to_rule_out(board.showing_only(evidence), wrong, Int.max_value())
     else panic("a puzzle has one solution")
 
   // A clue is only left out if that adds no steps, or the hint would make the puzzle harder. Late
   // ticks go first, since early ones are easier to work out by hand.
   for tick in reverse schedule.list_ticks(board.clues.shown) {
     invariant evidence & ~board.clues.shown == 0
-    invariant rules_out_all(showing_only(board, evidence), wrong)
-    invariant (steps > 0) == fits_any(showing_only(board, evidence), wrong)
+    invariant rules_out_all(board.showing_only(evidence), wrong)
+    invariant (steps > 0) == fits_any(board.showing_only(evidence), wrong)
 
     fewer = evidence & ~only(tick)
     prove every top in wrong {
-      if showing_only(board, evidence).fits(top) { showing_only(board, fewer).fits(top) }
+      if board.showing_only(evidence).fits(top) { board.showing_only(fewer).fits(top) }
     } by {
-      fewer_clues_fit_more(board, evidence, fewer, top)
+      solver.fewer_clues_fit_more(board, evidence, fewer, top)
     }
 
-    if steps_to_rule_out(showing_only(board, fewer), wrong, steps) is not none { evidence = fewer }
+    if steps_to_rule_out(board.showing_only(fewer), wrong, steps) is not none { evidence = fewer }
   }
 
   prove every answer: List<Task> {
-    if showing_only(board, evidence).is_solution(answer) and answer[..place] == solution[..place] {
+    if board.showing_only(evidence).is_solution(answer) and answer[..place] == solution[..place] {
       first_difference(answer[place], task) != question
     }
   } by {
@@ -70,16 +68,6 @@ pub fn find(puzzle: Puzzle, place: Int, question: Question) -> Hint uses nothing
   }
 
   Hint { task, evidence, needs_lower_ranks: steps > 0 }
-}
-
-pub fn showing_only(board: Board, ticks: Ticks) -> Board {
-  claim result.ranges == board.ranges and result.clues.shown == board.clues.shown & ticks
-  claim every name in 0..max_tasks { result.clues.runs[name] == board.clues.runs[name] & ticks }
-  claim every tasks: List<Task> {
-    if board.clues.matches(tasks) { result.clues.matches(tasks) }
-  }
-
-  Board { ..board, clues: board.clues.hiding(~ticks) }
 }
 
 // Lists the choices of top ranks that have the earlier facts right, and this one wrong.

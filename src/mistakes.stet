@@ -1,5 +1,4 @@
 // Finds the first false note, and a few visible ticks that show it's false.
-import ./hints { showing_only }
 import ./notebook { Entry, Notebook }
 import ./puzzle { Puzzle }
 import ./schedule { Task, Ticks, only }
@@ -13,7 +12,7 @@ pub data Mistake { at: Size, evidence: Ticks }
 // True if no answer within the ranges fits both the ticks and the notes.
 pub spec fn refutes(ticks: Ticks, entries: [Entry], board: Board) -> Bool {
   every answer: List<Task> {
-    not (showing_only(board, ticks).is_solution(answer) and notebook.obeys(answer, entries))
+    not (board.showing_only(ticks).is_solution(answer) and notebook.obeys(answer, entries))
   }
 }
 
@@ -46,13 +45,13 @@ pub fn find(puzzle: Puzzle, notes: Notebook) -> Mistake? uses nothing {
   at = try notes.entries.find_where(entry => not entry.note.is_true_of(solution))
   prove every answer: List<Task> {
     if notebook.is_possible(answer, notes.ranges, notes.entries) {
-      showing_only(puzzle.board, 0).is_solution(answer)
+      puzzle.board.showing_only(0).is_solution(answer)
         and notebook.obeys(answer, notes.entries[..at + 1])
     }
   }
 
   prove every answer: List<Task> {
-    if showing_only(puzzle.board, puzzle.board.clues.shown).is_solution(answer) {
+    if puzzle.board.showing_only(puzzle.board.clues.shown).is_solution(answer) {
       puzzle.board.is_solution(answer)
     }
   }
@@ -98,5 +97,5 @@ fn evidence_against(entries: [Entry], board: Board) -> Ticks {
 fn is_enough(ticks: Ticks, entries: [Entry], board: Board) -> Bool {
   claim result == refutes(ticks, entries, board)
 
-  notebook.left_open_by(entries).find_answer(showing_only(board, ticks)) is none
+  notebook.left_open_by(entries).find_answer(board.showing_only(ticks)) is none
 }

@@ -43,6 +43,16 @@ pub spec fn Board.fits_at_most(self, top: [Task], limit: Int) -> Bool {
   }
 }
 
+pub fn Board.showing_only(self, ticks: Ticks) -> Board {
+  claim result.ranges == @ranges and result.clues.shown == @clues.shown & ticks
+  claim every name in 0..max_tasks { result.clues.runs[name] == @clues.runs[name] & ticks }
+  claim every tasks: List<Task> {
+    if @clues.matches(tasks) { result.clues.matches(tasks) }
+  }
+
+  Board { ..self, clues: @clues.hiding(~ticks) }
+}
+
 // A step is a list of top ranks that fits the clues, whether or not it leads to a solution. People
 // search in the same way, so the steps measure their work as well as the solver's.
 pub data Findings { solutions: List<List<Task>>, steps: Int }

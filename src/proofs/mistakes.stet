@@ -5,8 +5,8 @@ proof fn more_ticks_refute_more(ticks: Ticks, fewer: Ticks, entries: [Entry], bo
   claim refutes(ticks, entries, board)
 
   prove every answer: List<Task> {
-    if showing_only(board, ticks).fits(answer) { showing_only(board, fewer).fits(answer) }
+    if board.showing_only(ticks).fits(answer) { board.showing_only(fewer).fits(answer) }
   } by {
-    hints.fewer_clues_fit_more(board, ticks, fewer, answer)
+    solver.fewer_clues_fit_more(board, ticks, fewer, answer)
   }
 }

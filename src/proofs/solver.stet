@@ -149,3 +149,16 @@ pub proof fn every_task_has_a_rank(ranges: Ranges, answer: [Task], name: schedul
   require answer.size == ranges.task_count and ranges.allow(answer) and name < ranges.task_count
   claim any task in answer { task.name == name }
 }
+
+pub proof fn fewer_clues_fit_more(board: Board, ticks: Ticks, fewer: Ticks, top: [Task]) {
+  require fewer & ~ticks == 0 and board.showing_only(ticks).fits(top)
+  claim board.showing_only(fewer).fits(top)
+
+  // Whatever the fewer clues object to, the others did already.
+  (before, after) = (board.showing_only(ticks).clues, board.showing_only(fewer).clues)
+  prove every tick in 0..64 {
+    every name in 0..max_tasks {
+      if after.is_wrong_about(name, top, tick) { before.is_wrong_about(name, top, tick) }
+    }
+  }
+}
