@@ -10,14 +10,16 @@ import ./solver { Board, Ranges }
 
 part proofs/choices
 
+const field_count = Field.all.size
+
 // values[name][field] has the values that no note has crossed off, in range or not.
-pub type Choices { values: [[Values; 3]; max_tasks] }
+pub type Choices { values: [[Values; field_count]; max_tasks] }
 
 pub spec fn Choices.admit(self, top: [Task]) -> Bool {
   every place, task in top {
-    has_bit(@values[task.name][0], place)
-      and has_bit(@values[task.name][1], task.period - 1)
-      and has_bit(@values[task.name][2], task.cost - 1)
+    has_bit(@values[task.name][Int(Field.rank)], place)
+      and has_bit(@values[task.name][Int(Field.period)], task.period - 1)
+      and has_bit(@values[task.name][Int(Field.cost)], task.cost - 1)
   }
 }
 
@@ -30,7 +32,7 @@ pub fn Choices.new() -> Choices {
     if answer.size <= max_tasks { result.admit(answer) }
   }
 
-  Choices { values: [[u64.max_value(); 3]; max_tasks] }
+  Choices { values: [[u64.max_value(); field_count]; max_tasks] }
 }
 
 // Crosses off what the note rules out.
@@ -68,47 +70,48 @@ pub fn Choices.find_answer(self, board: Board) -> List<Task>? {
     every answer: List<Task> { not @has_solution(board, answer) }
   }
 
-  var top = List<Task>(), dead_ends = Set<Position>()
-  if @fill_below(board, edit top, 0, all_ticks, edit dead_ends) { top } else { none }
+  var top = List<Task>(), hopeless = Set<Position>()
+  if @fill_below(board, edit top, 0, all_ticks, edit hopeless) { top } else { none }
 }
 
-// Adds the lower ranks to `top`, or returns false if there are none that fit.
+// Adds the lower ranks to `top`, or returns false if there are none that fit. `hopeless` has the
+// positions that have been searched in vain.
 fn Choices.fill_below(
   self,
   board: Board,
   edit top: List<Task>,
   placed: Names,
   free: Ticks,
-  edit dead_ends: Set<Position>,
+  edit hopeless: Set<Position>,
 ) -> Bool {
   proved require board.fits(top) and @admit(top) and schedule.is_left_by(free, top)
   proved require placed.count_ones() == top.size and are_on_top(placed, top)
-  proved require @are_dead_ends(board, dead_ends)
+  proved require @are_hopeless(board, hopeless)
   claim if result { @has_solution(board, top) }
   claim if not result {
-    top == old top and @is_dead_end(board, placed, free) and @are_dead_ends(board, dead_ends)
+    top == old top and @is_hopeless(board, placed, free) and @are_hopeless(board, hopeless)
   }
 
   ranges = board.ranges
   if top.size == ranges.task_count { return true }
   position = Position { placed, free: free & up_to_last(board.clues.shown) }
   proof late_ticks_are_ignored(self, board, placed, free)
-  if dead_ends.has(position) { return false }
+  if hopeless.has(position) { return false }
 
   spec above = top
   for name in 0..ranges.task_count {
-    invariant top == above and @are_dead_ends(board, dead_ends)
+    invariant top == above and @are_hopeless(board, hopeless)
     invariant @has_failed_to(board, placed, free, name, 0, 0)
 
     if not @can_go_next(name, placed, top.size + 1, ranges) { continue }
     for period in ranges.min_period..ranges.max_period + 1 {
-      invariant top == above and @are_dead_ends(board, dead_ends)
+      invariant top == above and @are_hopeless(board, hopeless)
       invariant @has_failed_to(board, placed, free, name, period, 0)
 
       if not @has(name, :period, period) { continue }
       var left = free
       for cost in 1..ranges.max_cost + 1 {
-        invariant top == above and @are_dead_ends(board, dead_ends)
+        invariant top == above and @are_hopeless(board, hopeless)
         invariant @has_failed_to(board, placed, free, name, period, cost)
         invariant schedule.is_remainder(left, free, period, cost - 1)
 
@@ -120,13 +123,13 @@ fn Choices.fill_below(
 
         proof solver.pruning_is_exact(board, above, task, free, left)
         top.push(task)
-        if @fill_below(board, edit top, adding(placed, name), left, edit dead_ends) { return true }
+        if @fill_below(board, edit top, adding(placed, name), left, edit hopeless) { return true }
         _ = top.pop()
       }
     }
   }
 
-  dead_ends.add(position)
+  hopeless.add(position)
   false
 }
 

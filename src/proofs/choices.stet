@@ -29,13 +29,14 @@ spec fn Choices.passes(self, board: Board, answer: [Task], placed: Names, free: 
     and schedule.is_left_until(free, answer[..placed.count_ones()], board.clues.shown.bit_width())
 }
 
-spec fn Choices.is_dead_end(self, board: Board, placed: Names, free: Ticks) -> Bool {
+// True if no answer passes the position.
+spec fn Choices.is_hopeless(self, board: Board, placed: Names, free: Ticks) -> Bool {
   every answer: List<Task> { not @passes(board, answer, placed, free) }
 }
 
-spec fn Choices.are_dead_ends(self, board: Board, positions: Set<Position>) -> Bool {
+spec fn Choices.are_hopeless(self, board: Board, positions: Set<Position>) -> Bool {
   every position: Position {
-    if positions.has(position) { @is_dead_end(board, position.placed, position.free) }
+    if positions.has(position) { @is_hopeless(board, position.placed, position.free) }
   }
 }
 
@@ -58,7 +59,7 @@ spec fn Choices.has_failed_to(
 
 proof fn late_ticks_are_ignored(left_open: Choices, board: Board, placed: Names, free: Ticks) {
   spec early = free & up_to_last(board.clues.shown)
-  claim left_open.is_dead_end(board, placed, free) == left_open.is_dead_end(board, placed, early)
+  claim left_open.is_hopeless(board, placed, free) == left_open.is_hopeless(board, placed, early)
 }
 
 // An answer that passes a position has a next task that isn't pruned, and passes where that leads.
