@@ -16,7 +16,14 @@ pub fn has(values: Values, value: Length) -> Bool {
   (values >> (value - 1)) & 1 == 1
 }
 
-pub fn list_values(values: Values) -> List<Int> { schedule.list_ticks(values).map(bit => bit + 1) }
+pub fn list_values(values: Values) -> List<Int> {
+  var listed = List<Int>()
+  for value in 1..=values.bit_width() {
+    if has(values, value) { listed.push(value) }
+  }
+
+  listed
+}
 
 pub fn Field.lowest(self, ranges: Ranges) -> Length {
   if self == :period { ranges.min_period } else { 1 }

@@ -1,7 +1,8 @@
-// Invents puzzles.
+// A puzzle is a board with one solution. This invents one for a level and a number, solves it from
+// its visible ticks, and uncovers more of them.
 import random
-import ./schedule { Length, Task, Ticks, all_ticks, only, tick_count }
-import ./solver { Board, Ranges, TaskCount }
+import ./schedule { Task, Ticks, all_ticks, only, tick_count }
+import ./solver { Board, Ranges }
 import ./timeline { Timeline }
 
 part proofs/puzzle
