@@ -7,49 +7,112 @@ import ./reader { line_after }
 
 fn with_tool(scene: fn()) { scenarios.run(main, autostart: false, scene) }
 
-// Plays easy puzzle 7, and returns what's printed after the puzzle.
-fn replies(input: [u8]) -> Text {
-  played = run_command("7", input: input)
-  expect played.exit_code == 0 and played.stderr == ""
-  played.stdout.strip_prefix(run_command("7").stdout) else panic("the puzzle comes first")
+// Types the lines that start with "> ", and expects each to get just the lines below it, if any.
+fn check_sitting(arguments: Str, transcript: Str) {
+  var input = "", output = ""
+  for turn in transcript.trim_prefix("> ").split_text("\n> ") {
+    (line, below) = turn.cut('\n')
+    input.add("{line}\n")
+    if below is some(reply) { output.add("{reply}\n\n") }
+  }
+
+  with_tool(() => {
+    sheet = run_command(arguments).stdout
+    expect run_command(arguments, input: input)
+      == CommandResult { exit_code: 0, stdout: sheet + output }
+  })
 }
 
-fn reply_lines(input: [u8]) -> List<Text> {
-  replies(input).lines().filter(line => line != "").map(line => "{line}")
-}
-
-test "the puzzle has one solution as it's printed, and that ends the game" with scenarios {
+test "the puzzle has one solution as it's printed" with scenarios {
   with_tool(() => {
     sheet = run_command("7").stdout
     solutions = model.solutions(reader.ranges(sheet), reader.timeline(sheet, "shown"))
-    expect solutions.size == 1
-    solved = replies("{reader.typed(solutions[0])}\nshow\n")
-    chart = solved.strip_suffix("Solved!\n\n") else panic("the solution was refused")
-    expect replies("Give up\nshow\n") == "Here's the solution.\n\n{chart}"
+    expect solutions.map(solution => reader.typed(solution)) == ["B 9 3, C 10 3, A 8 1"]
   })
+}
+
+test "the solution ends the game" with scenarios {
+  check_sitting(
+    "7",
+    """
+      > B 9 3, C 10 3, A 8 1
+      tick   0          10         20         30         40         50         60
+             0123456789 0123456789 0123456789 0123456789 0123456789 0123456789 0123
+      shown  .B....A.AB ....C..... .......... .C.A...... ....-..... .C....BA.. .C.B
+      rank 1 BBB      B BB      BB B      BBB       BBB       BBB       BBB       B
+      rank 2    CCC       CCC       CCC       CCC        CCC        CCC        CCC
+      rank 3       A A        A        A         A          A    A         A
+
+        B  has rank 1, period 9 and cost 3
+        C  has rank 2, period 10 and cost 3
+        A  has rank 3, period 8 and cost 1
+
+      Solved!
+      > show
+      """,
+  )
 }
 
 test "a mistake in typing doesn't end the game" with scenarios {
+  check_sitting(
+    "7",
+    """
+      > {""}
+      > D 4 1
+      The tasks are A to C.
+      > A 4 1 A 5 1
+      A can only have one rank.
+      > B 11 1
+      B's period has to be from 4 to 10.
+      > C 4 9
+      C's cost has to be from 1 to 3.
+      > quit
+      Goodbye.
+      > show
+      """,
+  )
+}
+
+test "input needn't be UTF-8, or end with a newline" with scenarios {
   with_tool(() => {
-    input = concat([[0xff], "\n\nD 4 1\nA 4 1 A 5 1\nB 11 1\nC 4 9\nquit\nshow\n"])
-    expect reply_lines(input) == [
-      "That isn't a command, or a guess like B 7 2, A 10 3. Type help for more.",
-      "The tasks are A to C.",
-      "A can only have one rank.",
-      "B's period has to be from 4 to 10.",
-      "C's cost has to be from 1 to 3.",
-      "Goodbye.",
-    ]
+    sheet = run_command("7").stdout
+    refusal = "That isn't a command, or a guess like B 7 2, A 10 3. Type help for more."
+    expect run_command("7", input: concat([[0xff], "\nquit"]))
+      == CommandResult { exit_code: 0, stdout: "{sheet}{refusal}\n\nGoodbye.\n\n" }
   })
 }
 
-test "show repeats the puzzle, and help lists the commands" with scenarios {
+test "show repeats the sheet, without its title" with scenarios {
   with_tool(() => {
-    expect run_command("7").stdout == "Guess the Task Set: easy puzzle 7\n\n{replies("show")}"
-    for command in ["give up", "note B", "erase 2", "notes ", "reveal 5"] {
-      expect replies("help").contains("\n  {command}")
-    }
+    sheet = run_command("7").stdout
+    body = sheet.strip_prefix("Guess the Task Set: easy puzzle 7\n\n")
+      else panic("the title comes first")
+    expect run_command("7", input: "show\n") == CommandResult { exit_code: 0, stdout: sheet + body }
   })
+}
+
+test "help lists the commands" with scenarios {
+  check_sitting(
+    "7",
+    """
+      > help
+      Type a guess from rank 1 down, as a letter, a period and a cost for each task:
+        B 7 2, A 10 3, C 9 1
+      To check your work so far, list only the top ranks. You can also type
+        hint      to learn which ticks to study, and again for what they prove
+        hint 2    to skip to the hints about rank 2
+        reveal 5  to uncover tick 5, or reveal 5 9 for ticks 5 to 9
+        show      to see the puzzle again
+        give up   to see the solution
+        quit      to leave without seeing it
+      To keep notes of what you've worked out, type
+        note B period 6 9    to say that it's 6 or 9, and likewise for cost or rank
+        note B cost not 1 2  to cross values off
+        erase 2              to remove note 2
+        notes                to list your notes, and the values that they leave
+        check                to find your first wrong note, and ticks that show it
+      """,
+  )
 }
 
 test "at a terminal, each line is prompted for and answered at once" with scenarios {
@@ -119,22 +182,36 @@ test "a bad command line is refused" with scenarios {
 }
 
 test "a wrong guess is drawn, with a pointer to the tick that it contradicts" with scenarios {
-  with_tool(() => {
-    expect replies("B 9 2").trim_end() == """
+  check_sitting(
+    "7",
+    """
+      > B 9 2
       tick   0          10         20         30         40         50         60
              0123456789 0123456789 0123456789 0123456789 0123456789 0123456789 0123
       shown  .B....A.AB ....C..... .......... .C.A...... ....-..... .C....BA.. .C.B
       yours  BB-------B B-------BB -------BB- ------BB-- -----BB--- ----BB---- ---B
                                                                           ^
       No: tick 56 shows B running, but your guess has nothing running.
-      """
-    expect replies("B 9 3").ends_with("so far. Now try to add rank 2.\n\n")
-  })
+      > B 9 3
+      tick   0          10         20         30         40         50         60
+             0123456789 0123456789 0123456789 0123456789 0123456789 0123456789 0123
+      shown  .B....A.AB ....C..... .......... .C.A...... ....-..... .C....BA.. .C.B
+      yours  BBB------B BB------BB B------BBB ------BBB- -----BBB-- ----BBB--- ---B
+      No visible tick contradicts that so far. Now try to add rank 2.
+      """,
+  )
 }
 
-test "the solution has a lane for each task" with scenarios {
-  with_tool(() => {
-    expect replies("give up").trim_end().ends_with("""
+test "giving up shows a lane for each task, and ends the game" with scenarios {
+  check_sitting(
+    "7",
+    """
+      > Give up
+      Here's the solution.
+
+      tick   0          10         20         30         40         50         60
+             0123456789 0123456789 0123456789 0123456789 0123456789 0123456789 0123
+      shown  .B....A.AB ....C..... .......... .C.A...... ....-..... .C....BA.. .C.B
       rank 1 BBB      B BB      BB B      BBB       BBB       BBB       BBB       B
       rank 2    CCC       CCC       CCC       CCC        CCC        CCC        CCC
       rank 3       A A        A        A         A          A    A         A
@@ -142,35 +219,56 @@ test "the solution has a lane for each task" with scenarios {
         B  has rank 1, period 9 and cost 3
         C  has rank 2, period 10 and cost 3
         A  has rank 3, period 8 and cost 1
-      """)
-  })
+      > show
+      """,
+  )
 }
 
 test "a hint says where to look, and the next says what's there" with scenarios {
-  with_tool(() => {
-    expect reply_lines("hint\nhint\nhint\nhint 3\nhint 3\nhint\nhint\nhint\nhint\nhint 4\nhint 0")
-      == [
-        "Study ticks 1, 6, 8 and 31.",
-        "That's enough to tell which task has rank 1.",
-        "B has rank 1.",
-        "Study ticks 8 and 9.",
-        "That's enough to tell B's period.",
-        "A has rank 3.",
-        "Study ticks 8 and 44.",
-        "That's enough to tell A's period, once the ranks above are in place.",
-        "A's period is 8.",
-        "Study tick 44.",
-        "That's enough to tell A's cost, once the ranks above are in place.",
-        "A's cost is 1.",
-        "That was the last hint about rank 3. Type hint 1 for those that you skipped.",
-        "The ranks are 1 to 3.",
-        "The ranks are 1 to 3.",
-      ]
-  })
+  check_sitting(
+    "7",
+    """
+      > hint
+      Study ticks 1, 6, 8 and 31.
+      That's enough to tell which task has rank 1.
+      > hint
+      B has rank 1.
+      > hint
+      Study ticks 8 and 9.
+      That's enough to tell B's period.
+      > hint 3
+      A has rank 3.
+      > hint 3
+      Study ticks 8 and 44.
+      That's enough to tell A's period, once the ranks above are in place.
+      > hint
+      A's period is 8.
+      > hint
+      Study tick 44.
+      That's enough to tell A's cost, once the ranks above are in place.
+      > hint
+      A's cost is 1.
+      > hint
+      That was the last hint about rank 3. Type hint 1 for those that you skipped.
+      > hint 4
+      The ranks are 1 to 3.
+      > hint 0
+      The ranks are 1 to 3.
+      """,
+  )
 }
 
 test "hints that were skipped can be gone back to" with scenarios {
-  with_tool(() => { expect replies("hint 3\nhint 1").ends_with(replies("hint")) })
+  check_sitting(
+    "7",
+    """
+      > hint 3
+      A has rank 3.
+      > hint 1
+      Study ticks 1, 6, 8 and 31.
+      That's enough to tell which task has rank 1.
+      """,
+  )
 }
 
 test "the clues are drawn, and listed" with scenarios {
@@ -201,22 +299,6 @@ test "a level and a number always give the same puzzle" with scenarios {
 
     expect line_after(run_command("-l hard {last}").stdout, "shown  ")
       == ".BDA...... ...-.D..E. .....A.... ....B.C..E .......E.. .......... C..."
-  })
-}
-
-// Types the lines that start with "> ", and expects each to get just the lines below it.
-fn check_sitting(arguments: Str, transcript: Str) {
-  var input = "", output = ""
-  for turn in transcript.trim_prefix("> ").split_text("\n> ") {
-    (line, some(reply)) = turn.cut('\n') else panic("each line gets a reply")
-    input.add("{line}\n")
-    output.add("{reply}\n\n")
-  }
-
-  with_tool(() => {
-    sheet = run_command(arguments).stdout
-    expect run_command(arguments, input: input)
-      == CommandResult { exit_code: 0, stdout: sheet + output }
   })
 }
 
