@@ -8,7 +8,7 @@ import ./reader { line_after }
 fn with_tool(scene: fn()) { scenarios.run(main, autostart: false, scene) }
 
 // Types the lines that start with "> ", and expects each to get just the lines below it, if any.
-fn check_sitting(arguments: Str, transcript: Str) {
+pub fn check_sitting(arguments: Str, transcript: Str) {
   var input = "", output = ""
   for turn in transcript.trim_prefix("> ").split_text("\n> ") {
     (line, below) = turn.cut('\n')
@@ -29,48 +29,6 @@ test "the puzzle has one solution as it's printed" with scenarios {
     solutions = model.solutions(reader.ranges(sheet), reader.timeline(sheet, "shown"))
     expect solutions.map(solution => reader.typed(solution)) == ["B 9 3, C 10 3, A 8 1"]
   })
-}
-
-test "the solution ends the game" with scenarios {
-  check_sitting(
-    "7",
-    """
-      > B 9 3, C 10 3, A 8 1
-      tick   0          10         20         30         40         50         60
-             0123456789 0123456789 0123456789 0123456789 0123456789 0123456789 0123
-      shown  .B....A.AB ....C..... .......... .C.A...... ....-..... .C....BA.. .C.B
-      rank 1 BBB      B BB      BB B      BBB       BBB       BBB       BBB       B
-      rank 2    CCC       CCC       CCC       CCC        CCC        CCC        CCC
-      rank 3       A A        A        A         A          A    A         A
-
-        B  has rank 1, period 9 and cost 3
-        C  has rank 2, period 10 and cost 3
-        A  has rank 3, period 8 and cost 1
-
-      Solved!
-      > show
-      """,
-  )
-}
-
-test "a mistake in typing doesn't end the game" with scenarios {
-  check_sitting(
-    "7",
-    """
-      > {""}
-      > D 4 1
-      The tasks are A to C.
-      > A 4 1 A 5 1
-      A can only have one rank.
-      > B 11 1
-      B's period has to be from 4 to 10.
-      > C 4 9
-      C's cost has to be from 1 to 3.
-      > quit
-      Goodbye.
-      > show
-      """,
-  )
 }
 
 test "input needn't be UTF-8, or end with a newline" with scenarios {
@@ -179,27 +137,6 @@ test "a bad command line is refused" with scenarios {
       expect refusal.exit_code == 2 and refusal.stdout == "" and refusal.stderr != ""
     }
   })
-}
-
-test "a wrong guess is drawn, with a pointer to the tick that it contradicts" with scenarios {
-  check_sitting(
-    "7",
-    """
-      > B 9 2
-      tick   0          10         20         30         40         50         60
-             0123456789 0123456789 0123456789 0123456789 0123456789 0123456789 0123
-      shown  .B....A.AB ....C..... .......... .C.A...... ....-..... .C....BA.. .C.B
-      yours  BB-------B B-------BB -------BB- ------BB-- -----BB--- ----BB---- ---B
-                                                                          ^
-      No: tick 56 shows B running, but your guess has nothing running.
-      > B 9 3
-      tick   0          10         20         30         40         50         60
-             0123456789 0123456789 0123456789 0123456789 0123456789 0123456789 0123
-      shown  .B....A.AB ....C..... .......... .C.A...... ....-..... .C....BA.. .C.B
-      yours  BBB------B BB------BB B------BBB ------BBB- -----BBB-- ----BBB--- ---B
-      No visible tick contradicts that so far. Now try to add rank 2.
-      """,
-  )
 }
 
 test "giving up shows a lane for each task, and ends the game" with scenarios {
@@ -849,65 +786,6 @@ test "a hard puzzle is solved with ticks uncovered" with scenarios {
         A  has rank 3, period 13 and cost 2
         E  has rank 4, period 11 and cost 2
         C  has rank 5, period 12 and cost 1
-
-      Solved!
-      """,
-  )
-}
-
-test "on hard, top ranks that fit are warned that they may be wrong" with scenarios {
-  check_sitting(
-    "--level hard 1",
-    """
-      > B 14 1
-      tick   0          10         20         30         40         50         60
-             0123456789 0123456789 0123456789 0123456789 0123456789 0123456789 0123
-      shown  .A..E..D.. ....B.-A.. .....EC.B. .......... .......... D.C....... ....
-      yours  B--------- ----B----- --------B- ---------- --B------- ------B--- ----
-      No visible tick contradicts that so far. Now try to add rank 2.
-      It may still be wrong, and only fail when you try the ranks below.
-      > C 13 1
-      tick   0          10         20         30         40         50         60
-             0123456789 0123456789 0123456789 0123456789 0123456789 0123456789 0123
-      shown  .A..E..D.. ....B.-A.. .....EC.B. .......... .......... D.C....... ....
-      yours  C--------- ---C------ ------C--- ---------C ---------- --C------- ----
-      No visible tick contradicts that so far. Now try to add rank 2.
-      It may still be wrong, and only fail when you try the ranks below.
-      > C 13 2
-      tick   0          10         20         30         40         50         60
-             0123456789 0123456789 0123456789 0123456789 0123456789 0123456789 0123
-      shown  .A..E..D.. ....B.-A.. .....EC.B. .......... .......... D.C....... ....
-      yours  CC-------- ---CC----- ------CC-- ---------C C--------- --CC------ ----
-              ^
-      No: tick 1 shows A running, but your guess has C running.
-      """,
-  )
-}
-
-test "on medium, the warning comes until the last rank is added" with scenarios {
-  check_sitting(
-    "--level medium 34",
-    """
-      > B 12 1, C 11 2, A 10 3
-      tick   0          10         20         30         40         50         60
-             0123456789 0123456789 0123456789 0123456789 0123456789 0123456789 0123
-      shown  ..C.AA.... .C.......D ....B....D ....C.B... ......D.BD A...D..... ....
-      yours  BCCAAA---- ACBCAA---- AACCBA---- AAACC-B--- AAA-CC--B- AAA--CC--- BAAA
-      No visible tick contradicts that so far. Now try to add rank 4.
-      It may still be wrong, and only fail when you try the ranks below.
-      > B 12 1, C 11 2, A 10 3, D 9 3
-      tick   0          10         20         30         40         50         60
-             0123456789 0123456789 0123456789 0123456789 0123456789 0123456789 0123
-      shown  ..C.AA.... .C.......D ....B....D ....C.B... ......D.BD A...D..... ....
-      rank 1 B            B            B            B            B             B
-      rank 2  CC         C C         CC          CC          CC          CC
-      rank 3    AAA     A   AA     AA   A     AAA        AAA        AAA         AAA
-      rank 4       DDDD       DDDD       DDDD        DDD       DD D     D  DD
-
-        B  has rank 1, period 12 and cost 1
-        C  has rank 2, period 11 and cost 2
-        A  has rank 3, period 10 and cost 3
-        D  has rank 4, period 9 and cost 3
 
       Solved!
       """,
