@@ -1,6 +1,5 @@
-// These tests run the real main on a simulated machine, and use only what it prints. This file has
-// the command line, the sheet and the plain commands, and sittings/ has a file for each other
-// topic.
+// These tests run the real main on a simulated machine, and use only what it prints. They cover the
+// command line, the sheet and the plain commands. Each other topic has a file in sittings/.
 import server/scenarios { CommandResult, run_command }
 import ./model
 import ./reader { line_after }
@@ -54,6 +53,35 @@ test "a bad command line is refused" with scenarios {
       refusal = run_command(arguments)
       expect refusal.exit_code == 2 and refusal.stdout == "" and refusal.stderr != ""
     }
+  })
+}
+
+test "with no input, it prints just the sheet, even for the largest number" with scenarios {
+  with_tool(() => {
+    sheet = """
+      Guess the Task Set: hard puzzle 18446744073709551615
+
+      5 tasks, A to E, share one processor. Find each one's
+        period, 6 to 18: it gets a job at tick 0, and another every period
+        cost, 1 to 4: each job needs that many ticks of running time
+        rank, 1 to 5: no two are the same, and 1 is the highest priority
+      At each tick, the highest-priority task with work left runs, even if another is
+      halfway through a job. Work still left when a task's next job comes is dropped.
+
+      tick   0          10         20         30         40         50         60
+             0123456789 0123456789 0123456789 0123456789 0123456789 0123456789 0123
+      shown  .BDA...... ...-.D..E. .....A.... ....B.C..E .......E.. .......... C...
+
+        A  runs at ticks 3 and 25
+        B  runs at ticks 1 and 34
+        C  runs at ticks 36 and 60
+        D  runs at ticks 2 and 15
+        E  runs at ticks 18, 39 and 47
+        -  nothing runs at tick 13
+        .  is hidden, and could be any task or none
+      """
+    expect run_command("--level hard 18446744073709551615")
+      == CommandResult { exit_code: 0, stdout: "{sheet}\n\n" }
   })
 }
 
@@ -130,6 +158,53 @@ test "giving up shows a lane for each task, and ends the game" with scenarios {
         C  has rank 2, period 10 and cost 3
         A  has rank 3, period 8 and cost 1
       > show
+      """,
+  )
+}
+
+test "blank lines get no reply, ? is help, and giving up shows what was uncovered" with scenarios {
+  check_sitting(
+    "--level medium 34",
+    """
+      > {""}
+      > ?
+      Type a guess from rank 1 down, as a letter, a period and a cost for each task:
+        B 7 2, A 10 3, C 9 1
+      To check your work so far, list only the top ranks. You can also type
+        hint      to learn which ticks to study, and again for what they prove
+        hint 2    to skip to the hints about rank 2
+        reveal 5  to uncover tick 5, or reveal 5 9 for ticks 5 to 9
+        show      to see the puzzle again
+        give up   to see the solution
+        quit      to leave without seeing it
+      To keep notes of what you've worked out, type
+        note B period 6 9    to say that it's 6 or 9, and likewise for cost or rank
+        note B cost not 1 2  to cross values off
+        erase 2              to remove note 2
+        notes                to list your notes, and the values that they leave
+        check                to find your first wrong note, and ticks that show it
+      > {"  "}
+      > reveal 35
+      Uncovered tick 35.
+      tick   0          10         20         30         40         50         60
+             0123456789 0123456789 0123456789 0123456789 0123456789 0123456789 0123
+      shown  ..C.AA.... .C.......D ....B....D ....C-B... ......D.BD A...D..... ....
+      > Give  up
+      Here's the solution.
+
+      tick   0          10         20         30         40         50         60
+             0123456789 0123456789 0123456789 0123456789 0123456789 0123456789 0123
+      shown  ..C.AA.... .C.......D ....B....D ....C-B... ......D.BD A...D..... ....
+      rank 1 B            B            B            B            B             B
+      rank 2  CC         C C         CC          CC          CC          CC
+      rank 3    AAA     A   AA     AA   A     AAA        AAA        AAA         AAA
+      rank 4       DDDD       DDDD       DDDD        DDD       DD D     D  DD
+
+        B  has rank 1, period 12 and cost 1
+        C  has rank 2, period 11 and cost 2
+        A  has rank 3, period 10 and cost 3
+        D  has rank 4, period 9 and cost 3
+      > hint
       """,
   )
 }

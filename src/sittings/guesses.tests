@@ -123,3 +123,32 @@ test "a mistake in typing doesn't end the game" with scenarios {
       """,
   )
 }
+
+test "a refused guess is told its first problem, from rank 1 down" with scenarios {
+  check_sitting(
+    "7",
+    """
+      > D 4 1
+      The tasks are A to C.
+      > D 99 x
+      That isn't a command, or a guess like B 7 2, A 10 3. Type help for more.
+      > D 99 9
+      The tasks are A to C.
+      > B 11 9
+      B's period has to be from 4 to 10.
+      > B 9 0
+      B's cost has to be from 1 to 3.
+      > B 9 3, B 8 1
+      B can only have one rank.
+      > B 9 3, B 3 1
+      B's period has to be from 4 to 10.
+      > B 9 3, C 10
+      That isn't a command, or a guess like B 7 2, A 10 3. Type help for more.
+      > B 11 3, C 10
+      B's period has to be from 4 to 10.
+      > QUIT
+      Goodbye.
+      > show
+      """,
+  )
+}

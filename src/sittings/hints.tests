@@ -49,6 +49,57 @@ test "hints that were skipped can be gone back to" with scenarios {
   )
 }
 
+test "asking for a rank goes through its hints, and then starts them again" with scenarios {
+  check_sitting(
+    "--level hard 42",
+    """
+      > hint 1
+      Study tick 0.
+      That's enough to tell which task has rank 1.
+      > hint 1
+      D has rank 1.
+      > hint 1
+      Study ticks 11, 16, 25, 26, 41, 52 and 56.
+      That's enough to tell D's period.
+      A wrong choice may only fail when you try the ranks below.
+      > hint 1
+      D's period is 6.
+      > hint 1
+      Study ticks 25 and 26.
+      That's enough to tell D's cost.
+      > hint 1
+      D's cost is 2.
+      > hint 1
+      Study tick 0.
+      That's enough to tell which task has rank 1.
+      > hint 0
+      The ranks are 1 to 5.
+      > hint 6
+      The ranks are 1 to 5.
+      > hint 1 2
+      That isn't a command, or a guess like B 7 2, A 10 3. Type help for more.
+      > hint
+      D has rank 1.
+      > hint 5
+      C has rank 5.
+      > hint 5
+      Study ticks 28, 29, 50 and 59.
+      That's enough to tell C's period, once the ranks above are in place.
+      > hint 5
+      C's period is 12.
+      > hint 5
+      Study tick 29.
+      That's enough to tell C's cost, once the ranks above are in place.
+      > hint 5
+      C's cost is 1.
+      > hint
+      That was the last hint about rank 5. Type hint 2 for those that you skipped.
+      > hint 5
+      C has rank 5.
+      """,
+  )
+}
+
 test "the hints only run out once every fact has been given" with scenarios {
   check_sitting(
     "7",
