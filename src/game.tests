@@ -7,11 +7,7 @@ import ./timeline { Slot }
 
 // Solves the puzzle on the model, from its printed sheet alone.
 fn solve_sheet(sheet: Str) -> List<Task> {
-  ranges = reader.ranges(sheet)
-  tops = model.fitting_tops(ranges, reader.timeline(sheet, "shown"), [])
-  [solution] = tops.filter(top => top.size == ranges.task_count)
-    else panic("the sheet should have one solution")
-  solution
+  model.solve(reader.ranges(sheet), reader.timeline(sheet, "shown")).solution
 }
 
 test "the sheet states the ranges, and draws and lists every clue" (number: u64) {
@@ -127,7 +123,7 @@ fn check_where_to_look(hint: Str, sheet: Str, wrong: [List<Task>], subject: Str)
   expect ticks.all(tick => clues[tick] != :hidden)
 
   // With just those ticks, no wrong choice leads to a solution, or any further than it did before.
-  cited = List.filled_by(64, tick => if ticks.has(tick) { clues[tick] } else { Slot.hidden })
+  cited = model.showing_only(clues, ticks)
 
   // This comes first, since with too few ticks the search below would try nearly every answer.
   expect wrong.all(
@@ -191,36 +187,66 @@ test "a hint says so when a wrong choice only fails further down" {
   check_every_hint(Game.new(Puzzle.new(each(:medium, :hard), 42)))
 }
 
-// `given` has the facts that have been told or passed over, counted from 0 in the order of the
-// hints.
-fn last_hint(given: Set<Int>, task_count: Int) -> Text {
-  for rank in 1..=task_count {
-    if not given.has_all(Set.of([3 * rank - 3, 3 * rank - 2, 3 * rank - 1])) {
-      return "That was the last hint about rank {task_count}. Type hint {rank} for those that you skipped."
+// Facts are counted from 0, in the order that hints give them.
+data ScriptedHint { fact: Int, text: Text }
+
+// A model of the order of the hints. It lists those that a group with no notes gets, and `given`
+// has the facts that have been told or passed over.
+data Script { hints: List<ScriptedHint>, task_count: Int, at: Int = 0, given: Set<Int> = Set() }
+
+fn Script.new(played: Puzzle) -> Script {
+  task_count = played.board.ranges.task_count
+  var plain = Game.new(played), listed = List<ScriptedHint>()
+  for fact in 0..3 * task_count {
+    first = plain.reply("hint")
+    listed.push(ScriptedHint { fact, text: first })
+    if first.starts_with("Study") {
+      listed.push(ScriptedHint { fact, text: plain.reply("hint") })
+    }
+  }
+
+  // Each rank has six hints, but the last has one fewer.
+  expect listed.size == 6 * task_count - 1
+  Script { hints: listed, task_count }
+}
+
+// Returns the hint that's due, and moves on.
+fn Script.next(edit self) -> Text {
+  hint = @hints.get(@at) else return @ending()
+  if not hint.text.starts_with("Study") { @given.add(hint.fact) }
+  @at += 1
+  hint.text
+}
+
+fn Script.ending(self) -> Text {
+  for rank in 1..=@task_count {
+    if not @given.has_all(Set.of([3 * rank - 3, 3 * rank - 2, 3 * rank - 1])) {
+      return "That was the last hint about rank {@task_count}. Type hint {rank} for those that you skipped."
     }
   }
 
   "That was the last hint. Type your answer!"
 }
 
-// Lists the hints that a group with no notes gets, each with its fact.
-fn hint_script(played: Puzzle) -> List<(Int, Text)> {
-  var plain = Game.new(played), script = List<(Int, Text)>()
-  for fact in 0..3 * played.board.ranges.task_count {
-    first = plain.reply("hint")
-    script.push((fact, first))
-    if first.starts_with("Study") { script.push((fact, plain.reply("hint"))) }
-  }
-
-  script
+fn Script.skip_to(edit self, rank: Int) {
+  if @at == @hints.size or @at / 6 + 1 != rank { @at = 6 * (rank - 1) }
 }
 
-// Returns the hint at this place in the script, and moves on.
-fn next_in_script(script: [(Int, Text)], edit at: Int, edit given: Set<Int>) -> Text {
-  (fact, text) = script.get(at) else return last_hint(given, script[at - 1].0 / 3 + 1)
-  if not text.starts_with("Study") { given.add(fact) }
-  at += 1
-  text
+fn Script.pass_over_known(edit self, solution: [Task], ranges: Ranges, notes: [Note]) {
+  while @hints.get(@at) is some(hint) and is_known(hint.fact, solution, ranges, notes) {
+    @given.add(hint.fact)
+    @at += 1
+  }
+}
+
+fn is_known(fact: Int, solution: [Task], ranges: Ranges, notes: [Note]) -> Bool {
+  place = fact / 3
+  if fact % 3 == 0 {
+    return solution.count(task => model.possible(ranges, notes, task.name, :rank).has(place + 1))
+      == 1
+  }
+
+  model.possible(ranges, notes, solution[place].name, Field.all[fact % 3]).size == 1
 }
 
 type Rank = Int where 0 <= it <= 6
@@ -229,17 +255,12 @@ type Request = next | about(Rank) | other_line
 test "hints come in order, from wherever they were skipped to" (level: Level, requests: [Request]) {
   played = Puzzle.new(level, 42)
   count = played.board.ranges.task_count
-
-  // Each rank has six hints, but the last has one fewer.
-  script = hint_script(played)
-  expect script.size == 6 * count - 1
-
-  var sitting = Game.new(played), at = 0, given = Set<Int>()
+  var sitting = Game.new(played), script = Script.new(played)
   for request in requests {
     line = match request {
       :next => "hint"
       :about(rank) if 1 <= rank <= count => {
-        if at == script.size or at / 6 + 1 != rank { at = 6 * (rank - 1) }
+        script.skip_to(rank)
         "hint {rank}"
       }
       :about(rank) => {
@@ -252,7 +273,7 @@ test "hints come in order, from wherever they were skipped to" (level: Level, re
       }
     }
 
-    expect sitting.reply(line) == next_in_script(script, edit at, edit given)
+    expect sitting.reply(line) == script.next()
   }
 }
 
@@ -363,8 +384,7 @@ fn check_correction(reply: Str, sheet: Str, notes: [Note]) {
 }
 
 fn is_enough(ticks: [Int], sheet: Str, notes: [Note]) -> Bool {
-  clues = reader.timeline(sheet, "shown")
-  cited = List.filled_by(64, tick => if ticks.has(tick) { clues[tick] } else { Slot.hidden })
+  cited = model.showing_only(reader.timeline(sheet, "shown"), ticks)
   not model.has_answer(reader.ranges(sheet), cited, notes, [])
 }
 
@@ -407,23 +427,12 @@ test "check passes true notes, and shows up the first false one" (number: u64, s
   check_random_notes(Game.new(Puzzle.new(level, number)), level, seed)
 }
 
-// Facts are counted from 0, in the order that hints give them.
-fn is_known(fact: Int, solution: [Task], ranges: Ranges, notes: [Note]) -> Bool {
-  place = fact / 3
-  if fact % 3 == 0 {
-    return solution.count(task => model.possible(ranges, notes, task.name, :rank).has(place + 1))
-      == 1
-  }
-
-  model.possible(ranges, notes, solution[place].name, Field.all[fact % 3]).size == 1
-}
-
 test "hint stops at a false note, and passes over what the table settles" (number: u64, seed: u64) {
   played = Puzzle.new(each(Level.all), number)
   (ranges, solution) = (played.board.ranges, played.solve())
-  script = hint_script(played)
-  var sitting = Game.new(played), rng = random.new(seed), notes = List<Note>(), at = 0
-  while at <= script.size {
+  var sitting = Game.new(played), script = Script.new(played), rng = random.new(seed)
+  var notes = List<Note>(), hint = ""
+  while not hint.starts_with("That was the last hint") {
     noted = model.random_note(edit rng, ranges, Field.all)
     reply = sitting.reply(reader.typed_note(noted, ranges))
     if model.obeys(solution, [noted]) {
@@ -436,18 +445,19 @@ test "hint stops at a false note, and passes over what the table settles" (numbe
     }
 
     if rng.below(2) == 0 { continue }
-    while at < script.size and is_known(script[at].0, solution, ranges, notes) { at += 1 }
-    expect sitting.reply("hint")
-      == (script.get(at)?.1 else "That was the last hint. Type your answer!")
-    at += 1
+    script.pass_over_known(solution, ranges, notes)
+    hint = sitting.reply("hint")
+    expect hint == script.next()
   }
+
+  expect hint == "That was the last hint. Type your answer!"
 }
 
 // Each round takes a few true notes, skips to a rank, and follows the hints, often to their end.
 test "the last hint names the first rank with a fact not yet given" (number: u64, seed: u64) {
   played = Puzzle.new(each(Level.all), number)
-  (ranges, solution, script) = (played.board.ranges, played.solve(), hint_script(played))
-  var sitting = Game.new(played), rng = random.new(seed), given = Set<Int>(), at = 0, taken = 0
+  (ranges, solution) = (played.board.ranges, played.solve())
+  var sitting = Game.new(played), script = Script.new(played), rng = random.new(seed), taken = 0
   for _ in 0..6 {
     var notes = List<Note>()
     for _ in 0..rng.below(2 * solution.size) {
@@ -457,16 +467,12 @@ test "the last hint names the first rank with a fact not yet given" (number: u64
       notes.push(noted)
     }
 
-    place = rng.below(solution.size)
-    if at == script.size or at / 6 != place { at = 6 * place }
-    expect sitting.reply("hint {place + 1}") == next_in_script(script, edit at, edit given)
+    rank = 1 + rng.below(solution.size)
+    script.skip_to(rank)
+    expect sitting.reply("hint {rank}") == script.next()
     for _ in 0..rng.below(12) {
-      while at < script.size and is_known(script[at].0, solution, ranges, notes) {
-        given.add(script[at].0)
-        at += 1
-      }
-
-      expect sitting.reply("hint") == next_in_script(script, edit at, edit given)
+      script.pass_over_known(solution, ranges, notes)
+      expect sitting.reply("hint") == script.next()
     }
 
     for _ in notes {

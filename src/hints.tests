@@ -8,6 +8,13 @@ fn facts(tasks: [Task]) -> List<Int> {
   listed
 }
 
+// Lists the top ranks that have this fact wrong, and all of those before it right.
+fn wrong_choices(ranges: Ranges, solution: [Task], index: Int) -> List<List<Task>> {
+  truth = facts(solution)
+  model.one_rank_more(ranges, solution[..index / 3])
+    .filter(top => facts(top)[..index] == truth[..index] and facts(top)[index] != truth[index])
+}
+
 test "every answer that fits a hint's ticks and the earlier hints agrees with it" {
   easy = Puzzle.new(:easy, each(1, 7))
   truth = facts(easy.solve())
@@ -31,14 +38,8 @@ test "a hint cites only visible ticks, and they settle it" (level: Level, number
   if level == :easy { expect not hint.needs_lower_ranks }
 
   cited = Board { ..chosen.board, clues: chosen.board.clues.hiding(~hint.evidence) }
-  for rival in model.all_answers(Ranges { ..cited.ranges, task_count: 1 }) {
-    for below in solution[index / 3..] {
-      top = solution[..index / 3] + [Task { ..rival[0], name: below.name }]
-      if facts(top)[..index] == facts(solution)[..index]
-          and facts(top)[index] != facts(solution)[index] {
-        expect cited.search(top, level.max_dead_ends)?.solutions.size == 0
-      }
-    }
+  for top in wrong_choices(cited.ranges, solution, index) {
+    expect cited.search(top, level.max_dead_ends)?.solutions.size == 0
   }
 }
 
@@ -55,10 +56,7 @@ test "a hint cites no tick that it could do without" (level: Level, number: u64,
   cited = chosen.board.clues.hiding(~hint.evidence)
 
   // A player tries each wrong choice, and the next rank below any that fits.
-  wrong = model.one_rank_more(ranges, solution[..index / 3]).filter(
-    top => facts(top)[..index] == facts(solution)[..index]
-      and facts(top)[index] != facts(solution)[index]
-  )
+  wrong = wrong_choices(ranges, solution, index)
   dead_ends = wrong.flat_map(top => model.fitting_tops(ranges, cited.slots(), top))
   tried = wrong + dead_ends.flat_map(top => model.one_rank_more(ranges, top))
 

@@ -72,6 +72,10 @@ pub fn all_answers(ranges: Ranges) -> List<List<Task>> {
   answers
 }
 
+pub fn showing_only(clues: [Slot], ticks: [Int]) -> List<Slot> {
+  List.filled_by(64, tick => if ticks.has(tick) { clues[tick] } else { Slot.hidden })
+}
+
 pub fn fits(clues: [Slot], answer: [Task]) -> Bool {
   for tick, slot in run(answer) {
     if clues[tick] != :hidden and clues[tick] != slot { return false }
@@ -102,6 +106,16 @@ pub fn fitting_tops(ranges: Ranges, clues: [Slot], top: [Task]) -> List<List<Tas
   var tops: List<List<Task>> = [top]
   for longer in one_rank_more(ranges, top) { tops.append(fitting_tops(ranges, clues, longer)) }
   tops
+}
+
+pub data Solved { solution: List<Task>, dead_ends: Int }
+
+// Solves a puzzle, which has to have just one solution, and counts the dead ends on the way.
+pub fn solve(ranges: Ranges, clues: [Slot]) -> Solved {
+  tops = fitting_tops(ranges, clues, [])
+  [solution] = tops.filter(top => top.size == ranges.task_count)
+    else panic("a puzzle should have one solution")
+  Solved { solution, dead_ends: tops.count(top => top != solution[..top.size]) }
 }
 
 pub fn value_of(answer: [Task], name: Int, field: Field) -> Int {

@@ -43,13 +43,9 @@ fn promised(level: Level) -> Difficulty {
 // Solves the board on the model, and measures how hard it is.
 fn measure(board: Board) -> Difficulty {
   clues = board.clues.slots()
-  tops = model.fitting_tops(board.ranges, clues, [])
-  [solution] =
-    tops.filter(top => top.size == board.ranges.task_count) else panic("a puzzle has one solution")
-
+  model.Solved { solution, dead_ends } = model.solve(board.ranges, clues)
   sightings = solution.map(task => clues.count(clue => clue == :running(task.name))).min()
     else panic("a puzzle has tasks")
-  dead_ends = tops.count(top => top != solution[..top.size])
   Difficulty { ranges: board.ranges, sightings, dead_ends }
 }
 
