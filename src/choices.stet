@@ -4,7 +4,8 @@
 // With only a tick or two there are billions of those. But the ranks below only care which tasks
 // are placed and which ticks they leave, so this search tries each such position once. On
 // hard there are under 840,000 of them, whatever the notes say, so it needs no limit on its steps.
-import ./note { Field, Note, Values }
+import ./field { Field }
+import ./note { Note, Values }
 import ./schedule { Length, Name, Task, Ticks, all_ticks, max_tasks }
 import ./solver { Board, Ranges }
 

@@ -1,8 +1,9 @@
 // A sitting with one puzzle: a reply for each line that the players type.
+import ./field { Field }
 import ./guess { Problem }
 import ./hints { Hint, Question }
 import ./mistakes
-import ./note { Field, Refusal }
+import ./note { Refusal }
 import ./notebook { Notebook }
 import ./puzzle { Level, Puzzle }
 import ./schedule { Name, Task, Tick, Ticks, tick_count }

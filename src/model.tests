@@ -1,6 +1,7 @@
 // The game's rules, written slowly and plainly. This shares only types with the real code.
 import random
-import ./note { Field, Note }
+import ./field { Field }
+import ./note { Note }
 import ./schedule { Task }
 import ./solver { Ranges }
 import ./timeline { Slot }

@@ -1,9 +1,8 @@
 // A note says what one task's rank, period or cost may be.
+import ./field { Field }
 import ./guess
 import ./schedule { Length, Name, Task }
 import ./solver { Ranges }
-
-pub type Field = rank | period | cost
 
 // A set of ranks, periods or costs, in which the value v is bit v - 1.
 pub type Values = u64
@@ -25,28 +24,8 @@ pub fn list_values(values: Values) -> List<Int> {
   listed
 }
 
-pub fn Field.lowest(self, ranges: Ranges) -> Length {
-  if self == :period { ranges.min_period } else { 1 }
-}
-
-pub fn Field.highest(self, ranges: Ranges) -> Length {
-  match self {
-    :rank => ranges.task_count
-    :period => ranges.max_period
-    :cost => ranges.max_cost
-  }
-}
-
 // The task's field is one of the values, or none of them if the note is negated.
 pub data Note { name: Name, field: Field, values: Values, is_negated: Bool = false }
-
-pub spec fn Field.of(self, place: Int, task: Task) -> Int {
-  match self {
-    :rank => place + 1
-    :period => task.period
-    :cost => task.cost
-  }
-}
 
 pub spec fn Note.is_obeyed_by(self, answer: [Task]) -> Bool {
   every place, task in answer {

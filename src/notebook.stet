@@ -1,6 +1,7 @@
 // The players' notes. A notebook only knows the ranges, so it can't give a puzzle away.
 import ./choices { Choices }
-import ./note { Field, Note, Values }
+import ./field { Field }
+import ./note { Note, Values }
 import ./schedule { Length, Name, Task, all_ticks, max_tasks }
 import ./solver { Board, Ranges }
 import ./timeline { Timeline }

@@ -1,5 +1,6 @@
 // Draws puzzles as plain text that fits in 80 columns.
-import ./note { Field, Values }
+import ./field { Field }
+import ./note { Values }
 import ./notebook { Entry, Notebook }
 import ./schedule { Name, Task, Tick, Ticks, tick_count }
 import ./solver { Board, Ranges }

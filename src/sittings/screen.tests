@@ -1,10 +1,10 @@
 // What a terminal shows: the prompt, an opening that fits in 24 rows, and lines of 80 columns.
 import random
 import server/scenarios { run_command }
+import /src/field { Field }
 import /src/game { Game }
 import /src/main { check_sitting, with_tool }
 import /src/model
-import /src/note { Field }
 import /src/puzzle { Level, Puzzle }
 import /src/reader
 
