@@ -1,10 +1,11 @@
 // A sitting with one puzzle: a reply for each line that the players type.
 import ./field { Field }
-import ./guess { Problem }
+import ./guess
 import ./hints { Hint, Question }
 import ./mistakes
-import ./note { Refusal }
+import ./note
 import ./notebook { Notebook }
+import ./parsing { Problem, typed_words }
 import ./puzzle { Level, Puzzle }
 import ./schedule { Name, Task, Tick, Ticks, tick_count }
 import ./solver { Board, Ranges }
@@ -62,12 +63,12 @@ pub fn Game.show(self) -> Text {
 }
 
 pub spec fn Game.is_solved_by(self, line: Str) -> Bool {
-  guess.spells(guess.typed_words(line), @puzzle.hidden)
+  guess.spells(typed_words(line), @puzzle.hidden)
 }
 
 pub spec fn is_dead_end(line: Str, played: Puzzle) -> Bool {
   any top: List<Task> {
-    guess.spells(guess.typed_words(line), top) and played.is_dead_end(top)
+    guess.spells(typed_words(line), top) and played.is_dead_end(top)
   }
 }
 
@@ -79,7 +80,7 @@ pub spec fn is_leaving(line: Str) -> Bool {
 // True if the line takes, lists or erases notes.
 pub spec fn is_about_notes(line: Str) -> Bool {
   words = line.lower_ascii().word_list()
-  guess.typed_words(line).first() == "NOTE".bytes
+  typed_words(line).first() == "NOTE".bytes
     or words == ["notes".bytes]
     or words.first() == "erase".bytes
 }
@@ -137,7 +138,7 @@ pub fn Game.reply(edit self, line: Str) -> Text {
       @end("Here's the solution.\n\n{view.solution(@puzzle.board, @puzzle.solve())}")
     ["quit"] => @end("Goodbye.")
     _ if note.is_note(line) => take_note(edit @notes, line)
-    else => @check(line) catch problem { explain_problem(problem, @puzzle.board.ranges) }
+    else => @check(line) catch problem { explain_problem(problem, :guess, @puzzle.board.ranges) }
   }
 }
 
@@ -250,7 +251,10 @@ fn Game.end(edit self, take farewell: Text) -> Text {
 }
 
 fn uncover_ticks(edit played: Puzzle, words: [Str]) -> Text {
-  asked = span.parse(words) catch fault { return explain_fault(fault) }
+  asked = span.parse(words) catch problem {
+    return explain_problem(problem, :span, played.board.ranges)
+  }
+
   ticks = asked & ~played.board.clues.shown
   if ticks == 0 { return "There's nothing hidden there." }
   if not played.uncover(ticks) { return explain_limit(played.ticks_to_spare()) }
@@ -258,8 +262,8 @@ fn uncover_ticks(edit played: Puzzle, words: [Str]) -> Text {
 }
 
 fn take_note(edit notes: Notebook, line: Str) -> Text {
-  noted = note.parse(line, notes.ranges) catch refusal {
-    return explain_refusal(refusal, notes.ranges)
+  noted = note.parse(line, notes.ranges) catch problem {
+    return explain_problem(problem, :note, notes.ranges)
   }
 
   entry = notes.add(noted) catch conflict {
@@ -322,31 +326,24 @@ fn runner(timeline: Timeline, tick: Tick) -> Text {
   }
 }
 
-fn explain_problem(problem: Problem, ranges: Ranges) -> Text {
+// What a line was read as, and what the players are told if it's unreadable.
+table Form | usage: Str {
+  guess    | "That isn't a command, or a guess like B 7 2, A 10 3. Type help for more."
+  note     | "Write a note like this: note B period 6 9"
+  span     | "Ask like this: reveal 12 or reveal 20 24"
+}
+
+fn explain_problem(problem: Problem, form: Form, ranges: Ranges) -> Text {
   match problem {
-    :unreadable => "That isn't a command, or a guess like B 7 2, A 10 3. Type help for more."
+    :unreadable => form.usage
     :unknown_task => "The tasks are A to {letter(ranges.task_count - 1)}."
+    :unknown_tick => "The ticks are 0 to {tick_count - 1}."
     :repeated(name) => "{letter(name)} can only have one rank."
-    :bad_period(name) =>
-      "{letter(name)}'s period has to be from {ranges.min_period} to {ranges.max_period}."
-    :bad_cost(name) => "{letter(name)}'s cost has to be from 1 to {ranges.max_cost}."
-  }
-}
-
-fn explain_refusal(refusal: Refusal, ranges: Ranges) -> Text {
-  match refusal {
-    :malformed => "Write a note like this: note B period 6 9"
-    :unknown_task => explain_problem(:unknown_task, ranges)
     :out_of_range(_, :rank) => explain_ranks(ranges)
-    :out_of_range(name, :period) => explain_problem(:bad_period(name), ranges)
-    :out_of_range(name, :cost) => explain_problem(:bad_cost(name), ranges)
-  }
-}
-
-fn explain_fault(fault: span.Fault) -> Text {
-  match fault {
-    :malformed => "Ask like this: reveal 12 or reveal 20 24"
-    :out_of_range => "The ticks are 0 to {tick_count - 1}."
+    :out_of_range(name, field) => {
+      (lowest, highest) = (field.lowest(ranges), field.highest(ranges))
+      "{letter(name)}'s {field.name} has to be from {lowest} to {highest}."
+    }
   }
 }
 

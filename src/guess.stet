@@ -1,14 +1,8 @@
 // Reads and judges the players' guesses.
+import ./parsing { Problem, names, typed_words }
 import ./puzzle { Puzzle }
 import ./schedule { Length, Name, Task, Tick }
 import ./solver { Board, Ranges }
-
-pub type Problem = unreadable | unknown_task | repeated(Name) | bad_period(Name) | bad_cost(Name)
-
-// Case doesn't matter, and a comma counts as a space.
-pub spec fn typed_words(line: Str) -> [List<u8>] {
-  line.upper_ascii().replace(",", " ").word_list()
-}
 
 // True if the words are the letter, period and cost of each task in turn, and nothing else.
 pub spec fn spells(words: [List<u8>], top: [Task]) -> Bool {
@@ -19,10 +13,6 @@ pub spec fn spells(words: [List<u8>], top: [Task]) -> Bool {
 
 pub spec fn spells_task(letter: [u8], period: [u8], cost: [u8], task: Task) -> Bool {
   names(letter, task.name) and parsed_int(period) == task.period and parsed_int(cost) == task.cost
-}
-
-pub spec fn names(letter: [u8], name: Name) -> Bool {
-  letter.size == 1 and letter[0] == "ABCDE"[name]
 }
 
 // True if the words really have the fault that the players are told of.
@@ -50,10 +40,10 @@ pub spec fn task_has_problem(
   typed_cost = parsed_int(cost) else return problem == :unreadable
   match problem {
     :unknown_task => every name in 0..ranges.task_count { not names(letter, name) }
-    :bad_period(name) =>
+    :out_of_range(name, :period) =>
       names(letter, name) and not (ranges.min_period <= typed_period <= ranges.max_period)
-    :bad_cost(name) => names(letter, name) and not (1 <= typed_cost <= ranges.max_cost)
-    :unreadable | :repeated(_) => false
+    :out_of_range(name, :cost) => names(letter, name) and not (1 <= typed_cost <= ranges.max_cost)
+    :unreadable | :unknown_tick | :repeated(_) | :out_of_range(_, :rank) => false
   }
 }
 
@@ -69,8 +59,8 @@ pub fn parse(line: Str, ranges: Ranges) -> List<Task> {
 
   claim if fails problem { has_problem(typed_words(line), ranges, problem) }
 
-  spaced = line.upper_ascii().replace(",", " ")
-  words = spaced.words().list()
+  normalized = parsing.normalize(line)
+  words = normalized.words().list()
   if words.is_empty() { fail Problem.unreadable }
 
   var tasks = List<Task>()
@@ -125,29 +115,14 @@ fn parse_task(words: [Str], ranges: Ranges) -> Task {
   }
 
   [letter, period_word, cost_word] = words else fail Problem.unreadable
-  if letter.size != 1 or not letter[0].is_letter() { fail Problem.unreadable }
-  typed_period = parse_length(period_word)
-  typed_cost = parse_length(cost_word)
+  typed_name = parsing.parse_name(letter, ranges)
+  typed_period = parsing.parse_value(period_word, :period, ranges)
+  typed_cost = parsing.parse_value(cost_word, :cost, ranges)
 
-  name = Int(letter[0]) - 'A'
-  if not (0 <= name < ranges.task_count) { fail Problem.unknown_task }
-  period = typed_period else fail Problem.bad_period(name)
-  if not (ranges.min_period <= period <= ranges.max_period) { fail Problem.bad_period(name) }
-  cost = typed_cost else fail Problem.bad_cost(name)
-  if cost > ranges.max_cost { fail Problem.bad_cost(name) }
+  name = typed_name else fail Problem.unknown_task
+  period = typed_period else fail Problem.out_of_range(name, :period)
+  cost = typed_cost else fail Problem.out_of_range(name, :cost)
   Task { name, period, cost }
-}
-
-// Returns none for a number that no range includes, however many digits it has.
-pub fn parse_length(word: Str) -> Length? {
-  number = word.parse_int() catch e {
-    match e {
-      :malformed => fail Problem.unreadable
-      :too_large => return none
-    }
-  }
-
-  Length.of(number)
 }
 
 pub type Verdict = solved | fits_so_far | contradicts(Tick)

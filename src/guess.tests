@@ -11,14 +11,14 @@ test "case, commas and spacing don't matter" {
 test "a guess outside the ranges is refused" {
   expect parse("D 7 2", easy) fails :unknown_task
   expect parse("B 7 2, B 8 1", easy) fails :repeated(1)
-  expect parse(each("A 3 1", "A 11 1", "A -4 1"), easy) fails :bad_period(0)
-  expect parse(each("C 4 0", "C 4 4"), easy) fails :bad_cost(2)
+  expect parse(each("A 3 1", "A 11 1", "A -4 1"), easy) fails :out_of_range(0, :period)
+  expect parse(each("C 4 0", "C 4 4"), easy) fails :out_of_range(2, :cost)
 }
 
 test "a number too long for an Int is out of range like any other" {
   number = each("99999999999999999999", "-99999999999999999999")
-  expect parse("A {number} 1", easy) fails :bad_period(0)
-  expect parse("A 4 {number}", easy) fails :bad_cost(0)
+  expect parse("A {number} 1", easy) fails :out_of_range(0, :period)
+  expect parse("A 4 {number}", easy) fails :out_of_range(0, :cost)
 }
 
 test "a line that isn't a guess is refused" {

@@ -1,6 +1,6 @@
 // A note says what one task's rank, period or cost may be.
 import ./field { Field }
-import ./guess
+import ./parsing { Problem, typed_words }
 import ./schedule { Length, Name, Task }
 import ./solver { Ranges }
 
@@ -50,8 +50,6 @@ pub fn Note.is_true_of(self, answer: [Task]) -> Bool {
   true
 }
 
-pub type Refusal = malformed | unknown_task | out_of_range(Name, Field)
-
 // True if the words, which are in capitals, say just what the note does.
 pub spec fn spells(words: [List<u8>], noted: Note) -> Bool {
   start = 3 + Int(noted.is_negated)
@@ -63,7 +61,7 @@ pub spec fn spells(words: [List<u8>], noted: Note) -> Bool {
 
   words.size > start
     and words[0] == "NOTE".bytes
-    and guess.names(words[1], noted.name)
+    and parsing.names(words[1], noted.name)
     and words[2] == field_word.bytes
     and (words[3] == "NOT".bytes) == noted.is_negated
     and spells_values(words[start..], noted.values)
@@ -83,33 +81,32 @@ pub spec fn Note.is_within(self, ranges: Ranges) -> Bool {
 }
 
 // True if the line is meant as a note, whether or not it's well formed.
-pub fn is_note(line: Str) -> Bool {
-  line.upper_ascii().replace(",", " ").words().first() == "NOTE"
-}
+pub fn is_note(line: Str) -> Bool { parsing.normalize(line).words().first() == "NOTE" }
 
 // Reads a line such as "note B period not 6 9".
 pub fn parse(line: Str, ranges: Ranges) -> Note {
   claim if succeeds {
-    spells(guess.typed_words(line), result) and result.is_within(ranges)
+    spells(typed_words(line), result) and result.is_within(ranges)
   }
 
   claim every noted: Note {
-    if spells(guess.typed_words(line), noted) and noted.is_within(ranges) { succeeds }
+    if spells(typed_words(line), noted) and noted.is_within(ranges) { succeeds }
   }
 
-  spaced = line.upper_ascii().replace(",", " ")
-  words = spaced.words().list()
-  ["NOTE", letter, field_word, fourth, ..] = words else fail Refusal.malformed
-  if letter.size != 1 or not letter[0].is_letter() { fail Refusal.malformed }
-  field = parse_field(field_word) else fail Refusal.malformed
+  claim if fails problem { problem is :unreadable | :unknown_task | :out_of_range(_, _) }
+
+  normalized = parsing.normalize(line)
+  words = normalized.words().list()
+  ["NOTE", letter, field_word, fourth, ..] = words else fail Problem.unreadable
+  typed_name = parsing.parse_name(letter, ranges)
+  field = parse_field(field_word) else fail Problem.unreadable
   is_negated = fourth == "NOT"
   numbers = words[3 + Int(is_negated)..]
-  if numbers.is_empty() { fail Refusal.malformed }
-  typed_values = parse_values(numbers, field.lowest(ranges), field.highest(ranges))
+  if numbers.is_empty() { fail Problem.unreadable }
+  typed_values = parse_values(numbers, field, ranges)
 
-  name = Int(letter[0]) - 'A'
-  if not (0 <= name < ranges.task_count) { fail Refusal.unknown_task }
-  values = typed_values else fail Refusal.out_of_range(name, field)
+  name = typed_name else fail Problem.unknown_task
+  values = typed_values else fail Problem.out_of_range(name, field)
   Note { name, field, values, is_negated }
 }
 
@@ -121,11 +118,11 @@ table parse_field(word: Str) -> Field? {
 }
 
 // Returns none if they're all numbers, but one is out of range.
-fn parse_values(words: [Str], lowest: Length, highest: Length) -> Values? {
+fn parse_values(words: [Str], field: Field, ranges: Ranges) -> Values? {
   claim succeeds == every word in words { parsed_int(word) is not none }
   claim if succeeds {
     (result is not none) == every word in words {
-      parsed_int(word) is some(value) and lowest <= value <= highest
+      parsed_int(word) is some(value) and field.lowest(ranges) <= value <= field.highest(ranges)
     }
   }
 
@@ -137,8 +134,7 @@ fn parse_values(words: [Str], lowest: Length, highest: Length) -> Values? {
 
   var values: Values = 0, are_in_range = true
   for word in words {
-    number = guess.parse_length(word) catch _ { fail Refusal.malformed }
-    if number is some(value) and lowest <= value <= highest {
+    if parsing.parse_value(word, field, ranges) is some(value) {
       values |= only(value)
     } else {
       are_in_range = false

@@ -43,7 +43,7 @@ test "a note's form is checked before its task and its values" {
     "note B cost 99 x",
     "note B cost 99999999999999999999x",
   )
-  expect parse(line, easy) fails :malformed
+  expect parse(line, easy) fails :unreadable
 }
 
 test "a note's task is checked before its values" {

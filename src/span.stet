@@ -1,8 +1,7 @@
 // Reads the ticks that the players ask to uncover.
 import masks
+import ./parsing { Problem }
 import ./schedule { Tick, Ticks }
-
-pub type Fault = malformed | out_of_range
 
 pub spec fn is_well_formed(words: [List<u8>]) -> Bool {
   1 <= words.size <= 2 and every word in words { parsed_int(word) is not none }
@@ -24,23 +23,14 @@ pub spec fn ticks_of(words: [List<u8>]) -> Ticks {
 
 // Reads the words after "reveal": one tick, or the two ends of a span in either order.
 pub fn parse(words: [Str]) -> Ticks {
-  claim (fails :malformed) == not is_well_formed(words)
+  claim (fails :unreadable) == not is_well_formed(words)
+  claim if fails problem { problem is :unreadable | :unknown_tick }
   claim if succeeds { result == ticks_of(words) and result != 0 } else { ticks_of(words) == 0 }
 
-  if not (1 <= words.size <= 2) { fail Fault.malformed }
+  if not (1 <= words.size <= 2) { fail Problem.unreadable }
   ends = (parse_tick(words[0]), parse_tick(words[words.size - 1]))
-  (some(one), some(other)) = ends else fail Fault.out_of_range
+  (some(one), some(other)) = ends else fail Problem.unknown_tick
   masks.bitmask_x64(tick => min(one, other) <= tick <= max(one, other))
 }
 
-// Returns none for a number outside the timeline, however many digits it has.
-fn parse_tick(word: Str) -> Tick? {
-  number = word.parse_int() catch e {
-    match e {
-      :malformed => fail Fault.malformed
-      :too_large => return none
-    }
-  }
-
-  Tick.of(number)
-}
+fn parse_tick(word: Str) -> Tick? { Tick.of(try parsing.parse_number(word)) }

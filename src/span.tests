@@ -13,14 +13,14 @@ test "a number may have a sign or leading zeros" {
   expect parse([each("+7", "007", "0000000000000000000000007")]) == parse(["7"])
 }
 
-test "anything but one or two whole numbers is malformed, even beside one that's out of range" {
+test "anything but one or two whole numbers is unreadable, even beside one that's out of range" {
   line = each("", "x", "1.5", "20-24", "20, 24", "12,", "1 2 3", "64 x", "x 64", "64 65 66", "-")
-  expect parse(line.words().list()) fails :malformed
-  expect parse(["99999999999999999999x"]) fails :malformed
+  expect parse(line.words().list()) fails :unreadable
+  expect parse(["99999999999999999999x"]) fails :unreadable
 }
 
 test "a number outside the timeline is out of range, at either end and at any size" {
   number = each("-1", "64", "99999999999999999999", "-99999999999999999999")
   line = each("{number}", "{number} 3", "3 {number}")
-  expect parse(line.words().list()) fails :out_of_range
+  expect parse(line.words().list()) fails :unknown_tick
 }
