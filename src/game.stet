@@ -1,45 +1,19 @@
-// A sitting with one puzzle: a reply for each line that the players type.
+// A sitting with one puzzle. It routes each line that the players type, and replies.stet words what
+// comes of it.
 import ./field { Field }
 import ./guess
-import ./hints { Hint, Question }
+import ./hints { Question }
 import ./mistakes
 import ./note
 import ./notebook { Notebook }
 import ./parsing { Problem, typed_words }
-import ./puzzle { Level, Puzzle }
-import ./schedule { Name, Task, Tick, Ticks, tick_count }
-import ./solver { Board, Ranges }
+import ./puzzle { Puzzle }
+import ./replies { dead_end_warning }
+import ./schedule { Name, Task, Ticks }
 import ./span
-import ./timeline { Timeline }
-import ./view { letter }
+import ./view
 
 part proofs/game
-
-// Under a hard sheet, a terminal of 24 rows has room for just these two lines and the prompt.
-pub const how_to_start = """
-  Type a guess from rank 1 down, as a letter, a period and a cost for each task,
-  like B 7 2, A 10 3. Type help to list the commands.
-  """
-
-const help = """
-  Type a guess from rank 1 down, as a letter, a period and a cost for each task:
-    B 7 2, A 10 3, C 9 1
-  To check your work so far, list only the top ranks. You can also type
-    hint      to learn which ticks to study, and again for what they prove
-    hint 2    to skip to the hints about rank 2
-    reveal 5  to uncover tick 5, or reveal 5 9 for ticks 5 to 9
-    show      to see the puzzle again
-    give up   to see the solution
-    quit      to leave without seeing it
-  To keep notes of what you've worked out, type
-    note B period 6 9    to say that it's 6 or 9, and likewise for cost or rank
-    note B cost not 1 2  to cross values off
-    erase 2              to remove note 2
-    notes                to list your notes, and the values that they leave
-    check                to find your first wrong note, and ticks that show it
-  """
-
-pub const dead_end_warning = "It may still be wrong, and only fail when you try the ranks below."
 
 // Each question gets two hints: where to look, and then the answer.
 const hints_per_rank = 2 * Question.all.size
@@ -58,9 +32,7 @@ pub fn Game.new(puzzle: Puzzle) -> Game {
   Game { puzzle, notes: Notebook.new(puzzle.board.ranges) }
 }
 
-pub fn Game.show(self) -> Text {
-  "{view.rules(@puzzle.board.ranges)}\n\n{view.clues(@puzzle.board)}"
-}
+pub fn Game.show(self) -> Text { view.sheet(@puzzle.board) }
 
 pub spec fn Game.is_solved_by(self, line: Str) -> Bool {
   guess.spells(typed_words(line), @puzzle.hidden)
@@ -126,23 +98,24 @@ pub fn Game.reply(edit self, line: Str) -> Text {
   command = line.lower_ascii()
   words = command.words().list()
   match words {
-    ["help"] | ["?"] => help
+    ["help"] | ["?"] => replies.help
     ["show"] => @show()
     ["hint"] => @hint_from_notes()
     ["hint", rank] => @hint_about(rank)
     ["reveal", ..] => uncover_ticks(edit @puzzle, words[1..])
-    ["notes"] => view.notes(@notes)
+    ["notes"] => replies.notes(@notes)
     ["erase", ..] => erase_note(edit @notes, words[1..])
     ["check"] => @check_notes()
-    ["give", "up"] =>
-      @end("Here's the solution.\n\n{view.solution(@puzzle.board, @puzzle.solve())}")
-    ["quit"] => @end("Goodbye.")
+    ["give", "up"] => @end(replies.given_up(@puzzle.board, @puzzle.solve()))
+    ["quit"] => @end(replies.goodbye)
     _ if note.is_note(line) => take_note(edit @notes, line)
-    else => @check(line) catch problem { explain_problem(problem, :guess, @puzzle.board.ranges) }
+    else => @judge_guess(line) catch problem {
+      replies.refusal(problem, :guess, @puzzle.board.ranges)
+    }
   }
 }
 
-fn Game.check(edit self, line: Str) -> Text {
+fn Game.judge_guess(edit self, line: Str) -> Text {
   claim @is_over == (old @is_over or @is_solved_by(line))
   claim if @is_solved_by(line) { succeeds }
   claim if is_dead_end(line, @puzzle) { succeeds and result.ends_with(dead_end_warning) }
@@ -154,21 +127,21 @@ fn Game.check(edit self, line: Str) -> Text {
   }
 
   match guess.judge(board, tasks) {
-    :solved => @end("{view.solution(board, tasks)}\n\nSolved!")
-    :fits_so_far => "{view.comparison(board, tasks)}\n{explain_fit(tasks.size, @puzzle.level)}"
-    :contradicts(tick) => "{view.comparison(board, tasks)}\n{view.pointer(tick)}\n{explain_conflict(board, tasks, tick)}"
+    :solved => @end(replies.solved(board, tasks))
+    :fits_so_far => replies.fits_so_far(board, tasks, @puzzle.level)
+    :contradicts(tick) => replies.contradiction(board, tasks, tick)
   }
 }
 
 fn Game.check_notes(self) -> Text {
-  if @notes.entries.is_empty() { return view.no_notes }
-  @correction() else "Your notes are all true."
+  if @notes.entries.is_empty() { return replies.no_notes }
+  @correction() else replies.notes_are_true
 }
 
 // Returns none if no note is false.
 fn Game.correction(self) -> Text? {
   mistake = try mistakes.find(@puzzle, @notes)
-  "Note {@notes.entries[mistake.at].number} is wrong. Study {view.tick_list(mistake.evidence)}."
+  replies.correction(@notes.entries[mistake.at].number, mistake.evidence)
 }
 
 fn Game.hint_from_notes(edit self) -> Text {
@@ -208,11 +181,11 @@ fn Game.hint(edit self) -> Text {
   // There's nowhere to look for the last rank's task, which is just the one that's left.
   if @next_hint % 2 == 0 and hint.evidence != 0 {
     @next_hint += 1
-    return where_to_look(hint, place + 1, question)
+    return replies.where_to_look(hint, place + 1, question)
   }
 
   @finish_fact()
-  answer(hint.task, place + 1, question)
+  replies.answer(hint.task, place + 1, question)
 }
 
 // Counts the fact that the hints have reached as given, and moves on to the next.
@@ -229,10 +202,10 @@ fn Game.end_of_hints(self) -> Text {
   for fact in 0..last_rank * Question.all.size {
     if @facts_given.has(fact) { continue }
     rank = fact / Question.all.size + 1
-    return "That was the last hint about rank {last_rank}. Type hint {rank} for those that you skipped."
+    return replies.end_of_hints(last_rank, rank)
   }
 
-  "That was the last hint. Type your answer!"
+  replies.end_of_hints(last_rank, none)
 }
 
 fn Game.hint_about(edit self, word: Str) -> Text {
@@ -242,7 +215,7 @@ fn Game.hint_about(edit self, word: Str) -> Text {
     return @hint()
   }
 
-  explain_ranks(@puzzle.board.ranges)
+  replies.no_such_rank(@puzzle.board.ranges)
 }
 
 fn Game.end(edit self, take farewell: Text) -> Text {
@@ -252,104 +225,28 @@ fn Game.end(edit self, take farewell: Text) -> Text {
 
 fn uncover_ticks(edit played: Puzzle, words: [Str]) -> Text {
   asked = span.parse(words) catch problem {
-    return explain_problem(problem, :span, played.board.ranges)
+    return replies.refusal(problem, :span, played.board.ranges)
   }
 
   ticks = asked & ~played.board.clues.shown
-  if ticks == 0 { return "There's nothing hidden there." }
-  if not played.uncover(ticks) { return explain_limit(played.ticks_to_spare()) }
-  "Uncovered {view.tick_list(ticks)}.\n{view.shown(played.board)}"
+  if ticks == 0 { return replies.nothing_hidden }
+  if not played.uncover(ticks) { return replies.too_many_ticks(played.ticks_to_spare()) }
+  replies.uncovered(played.board, ticks)
 }
 
 fn take_note(edit notes: Notebook, line: Str) -> Text {
   noted = note.parse(line, notes.ranges) catch problem {
-    return explain_problem(problem, :note, notes.ranges)
+    return replies.refusal(problem, :note, notes.ranges)
   }
 
-  entry = notes.add(noted) catch conflict {
-    return match conflict {
-      :impossible => "That would leave no possible answer."
-      :clashes => "That clashes with your earlier notes. Type check to see if they're true."
-    }
-  }
-
-  view.note_line(entry)
+  entry = notes.add(noted) catch conflict { return replies.note_conflict(conflict) }
+  replies.note_line(entry)
 }
 
 fn erase_note(edit notes: Notebook, words: [Str]) -> Text {
   if words is [word] and word.to_int() is some(number) {
-    if notes.erase(number) { return "Erased note {number}." }
+    if notes.erase(number) { return replies.erased(number) }
   }
 
-  "There's no such note."
+  replies.no_such_note
 }
-
-fn where_to_look(hint: Hint, rank: Int, question: Question) -> Text {
-  subject = match question {
-    :name => "which task has rank {rank}"
-    :period | :cost => "{letter(hint.task.name)}'s {question.name}"
-  }
-
-  var text = "Study {view.tick_list(hint.evidence)}.\nThat's enough to tell {subject}"
-  text.add(if rank > 1 { ", once the ranks above are in place." } else { "." })
-  if hint.needs_lower_ranks {
-    text.add("\nA wrong choice may only fail when you try the ranks below.")
-  }
-
-  text
-}
-
-fn answer(task: Task, rank: Int, question: Question) -> Text {
-  match question {
-    :name => "{letter(task.name)} has rank {rank}."
-    :period => "{letter(task.name)}'s period is {task.period}."
-    :cost => "{letter(task.name)}'s cost is {task.cost}."
-  }
-}
-
-// The warning goes by the level alone, or it would tell the players whether their ranks are right.
-fn explain_fit(ranks: Size, level: Level) -> Text {
-  advice = "No visible tick contradicts that so far. Now try to add rank {ranks + 1}."
-  if level.max_dead_ends > 0 { "{advice}\n{dead_end_warning}" } else { advice }
-}
-
-fn explain_conflict(board: Board, tasks: [Task], tick: Tick) -> Text {
-  shown = runner(board.clues, tick)
-  "No: tick {tick} shows {shown} running, but your guess has {runner(Timeline.of(tasks), tick)} running."
-}
-
-fn runner(timeline: Timeline, tick: Tick) -> Text {
-  match timeline.at(tick) {
-    :running(name) => "{letter(name)}"
-    :idle => "nothing"
-    :hidden => panic("only a visible tick can conflict")
-  }
-}
-
-// What a line was read as, and what the players are told if it's unreadable.
-table Form | usage: Str {
-  guess    | "That isn't a command, or a guess like B 7 2, A 10 3. Type help for more."
-  note     | "Write a note like this: note B period 6 9"
-  span     | "Ask like this: reveal 12 or reveal 20 24"
-}
-
-fn explain_problem(problem: Problem, form: Form, ranges: Ranges) -> Text {
-  match problem {
-    :unreadable => form.usage
-    :unknown_task => "The tasks are A to {letter(ranges.task_count - 1)}."
-    :unknown_tick => "The ticks are 0 to {tick_count - 1}."
-    :repeated(name) => "{letter(name)} can only have one rank."
-    :out_of_range(_, :rank) => explain_ranks(ranges)
-    :out_of_range(name, field) => {
-      (lowest, highest) = (field.lowest(ranges), field.highest(ranges))
-      "{letter(name)}'s {field.name} has to be from {lowest} to {highest}."
-    }
-  }
-}
-
-fn explain_limit(spare: Int) -> Text {
-  allowance = if spare == 0 { "can't uncover any" } else { "can only uncover {spare}" }
-  "Most ticks have to stay hidden, so you {allowance} more."
-}
-
-fn explain_ranks(ranges: Ranges) -> Text { "The ranks are 1 to {ranges.task_count}." }

@@ -2,7 +2,9 @@
 import random
 import ./model
 import ./note { Note }
+import ./puzzle { Level }
 import ./reader
+import ./solver { Ranges }
 import ./timeline { Slot }
 
 // Solves the puzzle on the model, from its printed sheet alone.

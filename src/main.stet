@@ -5,6 +5,7 @@ import cli
 import io
 import ./game { Game }
 import ./puzzle { Level, Puzzle }
+import ./replies
 import ./view
 
 // A number that we pick is short enough to call across a room.
@@ -36,7 +37,7 @@ fn play(level: Level, number: u64) {
 
   // With no keyboard, the output is a sheet that can be printed and passed around.
   is_interactive = Terminal.is_terminal(:input)
-  if is_interactive { print(game.how_to_start) }
+  if is_interactive { print(replies.how_to_start) }
 
   while not sitting.is_over {
     if is_interactive { io.write_stdout("> ") }

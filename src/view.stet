@@ -1,7 +1,4 @@
 // Draws puzzles as plain text that fits in 80 columns.
-import ./field { Field }
-import ./note { Values }
-import ./notebook { Entry, Notebook }
 import ./schedule { Name, Task, Tick, Ticks, tick_count }
 import ./solver { Board, Ranges }
 import ./timeline { Slot, Timeline }
@@ -10,8 +7,6 @@ const screen_width = 80
 const hanging_indent = "     "
 const label_width = 7
 const group_size = 10
-
-pub const no_notes = "You have no notes."
 
 pub fn letter(name: Name) -> Char {
   claim result == Char("ABCDE"[name])
@@ -36,7 +31,9 @@ pub spec fn drawn(slot: Slot) -> u8 {
   }
 }
 
-pub fn rules(ranges: Ranges) -> Text {
+pub fn sheet(board: Board) -> Text { "{rules(board.ranges)}\n\n{clues(board)}" }
+
+fn rules(ranges: Ranges) -> Text {
   count = ranges.task_count
   """
     {count} tasks, A to {letter(count - 1)}, share one processor. Find each one's
@@ -52,7 +49,7 @@ pub fn rules(ranges: Ranges) -> Text {
 pub fn shown(board: Board) -> Text { "{ruler()}\n{timeline_row("shown", board.clues)}" }
 
 // Draws the clues, and then lists them so that nobody has to count columns.
-pub fn clues(board: Board) -> Text {
+fn clues(board: Board) -> Text {
   var lines: List<Text> = [shown(board), ""]
   for name in 0..board.ranges.task_count {
     lines.push("  {letter(name)}  runs at {tick_list(board.clues.runs[name])}")
@@ -94,25 +91,6 @@ pub fn solution(board: Board, tasks: [Task]) -> Text {
   }
 
   lines.join("\n")
-}
-
-// Lists the notes, and then the values that they leave for each task.
-pub fn notes(book: Notebook) -> Text {
-  var lines = book.entries.map(entry => note_line(entry))
-  if lines.is_empty() { lines.push(no_notes) }
-  for name in 0..book.ranges.task_count {
-    cells = Field.all.map(field => "{field.name} {numerals(book.possible(name, field)).join(" ")}")
-    lines.push("  {letter(name)}  {cells.join("; ")}")
-  }
-
-  lines.join("\n")
-}
-
-pub fn note_line(entry: Entry) -> Text {
-  noted = entry.note
-  verb = if noted.is_negated { "isn't" } else { "is" }
-  values = series(numerals(noted.values), "or")
-  "Note {entry.number}: {letter(noted.name)}'s {noted.field.name} {verb} {values}."
 }
 
 fn ruler() -> Text {
@@ -188,9 +166,7 @@ pub fn tick_list(ticks: Ticks) -> Text {
   "{noun} {series(numbers, "and")}"
 }
 
-fn numerals(values: Values) -> List<Text> { note.list_values(values).map(value => "{value}") }
-
-fn series(take items: List<Text>, conjunction: Str) -> Text {
+pub fn series(take items: List<Text>, conjunction: Str) -> Text {
   last = items.pop() else panic("there's nothing to list")
   if items.is_empty() { last } else { "{items.join(", ")} {conjunction} {last}" }
 }
