@@ -1,35 +1,31 @@
 // A sitting with one puzzle. It routes each line that the players type, and replies.stet words what
 // comes of it.
-import ./field { Field }
 import ./guess
-import ./hints { Question }
+import ./hint_walk { HintWalk }
 import ./mistakes
 import ./note
 import ./notebook { Notebook }
 import ./parsing { Problem, typed_words }
 import ./puzzle { Puzzle }
 import ./replies { dead_end_warning }
-import ./schedule { Name, Task, Ticks }
+import ./schedule { Task, Ticks }
 import ./span
 import ./view
 
 part proofs/game
 
-// Each question gets two hints: where to look, and then the answer.
-const hints_per_rank = 2 * Question.all.size
-
 pub type Game {
   puzzle: Puzzle,
   notes: Notebook,
-  next_hint: Size = 0,
-  facts_given: Set<Int> = Set(),  // Those that were told or passed over, numbered in order from 0.
+  hints: HintWalk,
   pub readonly is_over: Bool = false,
 }
-  claim @next_hint <= @puzzle.board.ranges.task_count * hints_per_rank
+  claim @hints.last_rank == @puzzle.board.ranges.task_count
   claim @notes.ranges == @puzzle.board.ranges
 
 pub fn Game.new(puzzle: Puzzle) -> Game {
-  Game { puzzle, notes: Notebook.new(puzzle.board.ranges) }
+  ranges = puzzle.board.ranges
+  Game { puzzle, notes: Notebook.new(ranges), hints: HintWalk.new(ranges.task_count) }
 }
 
 pub fn Game.show(self) -> Text { view.sheet(@puzzle.board) }
@@ -81,9 +77,7 @@ pub fn Game.reply(edit self, line: Str) -> Text {
   }
 
   // Only asking for a hint moves the hints, or gives a fact.
-  claim if line.lower_ascii().word_list().first() != "hint".bytes {
-    @next_hint == old @next_hint and identical(@facts_given, old @facts_given)
-  }
+  claim if line.lower_ascii().word_list().first() != "hint".bytes { identical(@hints, old @hints) }
 
   // Leaving the game ends it, and so does typing the solution, but nothing else does.
   claim @is_over == (old @is_over or is_leaving(line) or @is_solved_by(line))
@@ -146,76 +140,22 @@ fn Game.correction(self) -> Text? {
 
 fn Game.hint_from_notes(edit self) -> Text {
   if @correction() is some(text) { return text }
-
-  solution = @puzzle.solve()
-  while solution.get(@next_hint / hints_per_rank) is some(task) {
-    if not is_settled(@notes, task.name, @next_question()) { break }
-    @finish_fact()
-  }
-
-  @hint()
-}
-
-// If a task has one rank left, no other task has that rank, and the reverse holds too.
-fn is_settled(notes: Notebook, name: Name, question: Question) -> Bool {
-  require name < notes.ranges.task_count
-
-  field: Field = match question {
-    :name => :rank
-    :period => :period
-    :cost => :cost
-  }
-
-  notes.possible(name, field).count_ones() == 1
-}
-
-fn Game.next_question(self) -> Question { Question.all[@next_hint % hints_per_rank / 2] }
-
-fn Game.hint(edit self) -> Text {
-  place = @next_hint / hints_per_rank
-  if place == @puzzle.board.ranges.task_count { return @end_of_hints() }
-
-  question = @next_question()
-  hint = hints.find(@puzzle, place, question)
-
-  // There's nowhere to look for the last rank's task, which is just the one that's left.
-  if @next_hint % 2 == 0 and hint.evidence != 0 {
-    @next_hint += 1
-    return replies.where_to_look(hint, place + 1, question)
-  }
-
-  @finish_fact()
-  replies.answer(hint.task, place + 1, question)
-}
-
-// Counts the fact that the hints have reached as given, and moves on to the next.
-fn Game.finish_fact(edit self) {
-  require @next_hint < @puzzle.board.ranges.task_count * hints_per_rank
-
-  fact = @next_hint / 2
-  @facts_given.add(fact)
-  @next_hint = 2 * (fact + 1)
-}
-
-fn Game.end_of_hints(self) -> Text {
-  last_rank = @puzzle.board.ranges.task_count
-  for fact in 0..last_rank * Question.all.size {
-    if @facts_given.has(fact) { continue }
-    rank = fact / Question.all.size + 1
-    return replies.end_of_hints(last_rank, rank)
-  }
-
-  replies.end_of_hints(last_rank, none)
+  @hints.pass_over_settled(@puzzle, @notes)
+  @next_hint()
 }
 
 fn Game.hint_about(edit self, word: Str) -> Text {
-  count = @puzzle.board.ranges.task_count
-  if word.to_int() is some(rank) and 1 <= rank <= count {
-    if @next_hint / hints_per_rank != rank - 1 { @next_hint = (rank - 1) * hints_per_rank }
-    return @hint()
+  ranges = @puzzle.board.ranges
+  if word.to_int() is some(rank) and 1 <= rank <= ranges.task_count {
+    @hints.skip_to(rank)
+    return @next_hint()
   }
 
-  replies.no_such_rank(@puzzle.board.ranges)
+  replies.no_such_rank(ranges)
+}
+
+fn Game.next_hint(edit self) -> Text {
+  replies.hint_step(@hints.next(@puzzle), @puzzle.board.ranges)
 }
 
 fn Game.end(edit self, take farewell: Text) -> Text {

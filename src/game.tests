@@ -1,5 +1,6 @@
 // These tests play generated puzzles of every level, and check what's printed against the model.
 import random
+import ./field { Field }
 import ./model
 import ./note { Note }
 import ./puzzle { Level }

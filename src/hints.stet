@@ -3,18 +3,31 @@
 // The facts come in the order that a player would find them: from rank 1 down, and for each rank
 // its task, then that task's period, and then its cost. A hint builds on the facts before it.
 import ./puzzle { Puzzle }
-import ./schedule { Task, Ticks, only }
+import ./schedule { Task, Ticks, max_tasks, only }
 import ./solver { Board, Ranges }
 
+pub type Rank = Int where 1 <= it <= max_tasks
 pub type Question = name | period | cost
+pub data Fact { rank: Rank, question: Question }
+
+pub fn Fact.first_of(rank: Rank) -> Fact { Fact { rank, question: :name } }
+
+pub fn Fact.next(self, last_rank: Rank) -> Fact? {
+  match @question {
+    :name => Fact { ..self, question: :period }
+    :period => Fact { ..self, question: :cost }
+    :cost => if @rank < last_rank { Fact.first_of(@rank + 1) } else { none }
+  }
+}
 
 // Any other answer to the question contradicts the ticks in `evidence`. If needs_lower_ranks is
 // true, some only do so once the ranks below are tried.
 pub data Hint { task: Task, evidence: Ticks, needs_lower_ranks: Bool }
 
-// `place` is 0 for rank 1.
-pub fn find(puzzle: Puzzle, place: Int, question: Question) -> Hint uses nothing {
-  require 0 <= place < puzzle.board.ranges.task_count
+pub fn find(puzzle: Puzzle, fact: Fact) -> Hint uses nothing {
+  spec place = fact.rank - 1
+
+  require fact.rank <= puzzle.board.ranges.task_count
   claim result.task == puzzle.hidden[place]
   claim result.evidence & ~puzzle.board.clues.shown == 0
 
@@ -22,20 +35,20 @@ pub fn find(puzzle: Puzzle, place: Int, question: Question) -> Hint uses nothing
   claim every answer: List<Task> {
     if puzzle.board.showing_only(result.evidence).is_solution(answer)
         and answer[..place] == puzzle.hidden[..place] {
-      first_difference(answer[place], result.task) != question
+      first_difference(answer[place], result.task) != fact.question
     }
   }
 
   // The players are warned just when a wrong choice for this rank fits the evidence.
   claim result.needs_lower_ranks == any task: Task {
-    first_difference(task, result.task) == question
+    first_difference(task, result.task) == fact.question
       and puzzle.board.showing_only(result.evidence).fits(puzzle.hidden[..place] + [task])
   }
 
   solution = puzzle.solve()
-  task = solution[place]
+  (above, task) = (solution[..fact.rank - 1], solution[fact.rank - 1])
   board = puzzle.board
-  wrong = wrong_tops(board.ranges, solution[..place], task, question)
+  wrong = wrong_tops(board.ranges, above, task, fact.question)
   var evidence = board.clues.shown
   steps = steps_to_rule_out(board.showing_only(evidence), wrong, Int.max_value())
     else panic("a puzzle has one solution")
@@ -58,13 +71,13 @@ pub fn find(puzzle: Puzzle, place: Int, question: Question) -> Hint uses nothing
   }
 
   prove every answer: List<Task> {
-    if board.showing_only(evidence).is_solution(answer) and answer[..place] == solution[..place] {
-      first_difference(answer[place], task) != question
+    if board.showing_only(evidence).is_solution(answer) and answer[..place] == above {
+      first_difference(answer[place], task) != fact.question
     }
   } by {
     prove board.ranges.include(answer[place])
-    prove every other in solution[..place] { other.name != answer[place].name }
-    prove (solution[..place] + [answer[place]]).is_prefix_of(answer)
+    prove every other in above { other.name != answer[place].name }
+    prove (above + [answer[place]]).is_prefix_of(answer)
   }
 
   Hint { task, evidence, needs_lower_ranks: steps > 0 }

@@ -8,6 +8,10 @@ fn facts(tasks: [Task]) -> List<Int> {
   listed
 }
 
+fn fact_at(index: Int) -> Fact {
+  Fact { rank: index / 3 + 1, question: Question.all[index % 3] }
+}
+
 // Lists the top ranks that have this fact wrong, and all of those before it right.
 fn wrong_choices(ranges: Ranges, solution: [Task], index: Int) -> List<List<Task>> {
   truth = facts(solution)
@@ -20,7 +24,7 @@ test "every answer that fits a hint's ticks and the earlier hints agrees with it
   truth = facts(easy.solve())
   var answers = model.all_answers(easy.board.ranges)
   for index, fact in truth {
-    hint = find(easy, index / 3, Question.all[index % 3])
+    hint = find(easy, fact_at(index))
     expect facts([hint.task])[index % 3] == fact
     cited = easy.board.clues.hiding(~hint.evidence).slots()
     expect answers.all(answer => facts(answer)[index] == fact or not model.fits(cited, answer))
@@ -32,7 +36,7 @@ test "a hint cites only visible ticks, and they settle it" (level: Level, number
   chosen = Puzzle.new(level, number)
   solution = chosen.solve()
   index = Int(pick) % (3 * solution.size)
-  hint = find(chosen, index / 3, Question.all[index % 3])
+  hint = find(chosen, fact_at(index))
   expect hint.task == solution[index / 3]
   expect hint.evidence & ~chosen.board.clues.shown == 0
   if level == :easy { expect not hint.needs_lower_ranks }
@@ -44,7 +48,7 @@ test "a hint cites only visible ticks, and they settle it" (level: Level, number
 }
 
 test "the last rank's task follows from the others, with no ticks" {
-  expect find(Puzzle.new(:easy, 7), 2, :name).evidence == 0
+  expect find(Puzzle.new(:easy, 7), Fact.first_of(3)).evidence == 0
 }
 
 // The claims on `find` would allow a hint that always cited every visible tick.
@@ -52,7 +56,7 @@ test "a hint cites no tick that it could do without" (level: Level, number: u64,
   chosen = Puzzle.new(level, number)
   (ranges, solution) = (chosen.board.ranges, chosen.solve())
   index = Int(pick) % (3 * solution.size)
-  hint = find(chosen, index / 3, Question.all[index % 3])
+  hint = find(chosen, fact_at(index))
   cited = chosen.board.clues.hiding(~hint.evidence)
 
   // A player tries each wrong choice, and the next rank below any that fits.

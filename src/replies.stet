@@ -1,6 +1,7 @@
 // Puts each of the game's replies into words. The drawings in them come from view.stet.
 import ./field { Field }
-import ./hints { Hint, Question }
+import ./hint_walk { Step }
+import ./hints { Fact, Hint }
 import ./note { Values }
 import ./notebook { Conflict, Entry, Notebook }
 import ./parsing { Problem }
@@ -101,14 +102,23 @@ fn who_runs(timeline: Timeline, tick: Tick) -> Text {
 
 // Hints
 
-pub fn where_to_look(hint: Hint, rank: Int, question: Question) -> Text {
-  subject = match question {
-    :name => "which task has rank {rank}"
-    :period | :cost => "{letter(hint.task.name)}'s {question.name}"
+pub fn hint_step(step: Step, ranges: Ranges) -> Text {
+  match step {
+    :where_to_look(fact, hint) => where_to_look(fact, hint)
+    :answer(fact, task) => answer(fact, task)
+    :skipped(rank) => "That was the last hint about rank {ranges.task_count}. Type hint {rank} for those that you skipped."
+    :all_given => "That was the last hint. Type your answer!"
+  }
+}
+
+fn where_to_look(fact: Fact, hint: Hint) -> Text {
+  subject = match fact.question {
+    :name => "which task has rank {fact.rank}"
+    :period | :cost => "{letter(hint.task.name)}'s {fact.question.name}"
   }
 
   var text = "Study {view.tick_list(hint.evidence)}.\nThat's enough to tell {subject}"
-  text.add(if rank > 1 { ", once the ranks above are in place." } else { "." })
+  text.add(if fact.rank > 1 { ", once the ranks above are in place." } else { "." })
   if hint.needs_lower_ranks {
     text.add("\nA wrong choice may only fail when you try the ranks below.")
   }
@@ -116,17 +126,12 @@ pub fn where_to_look(hint: Hint, rank: Int, question: Question) -> Text {
   text
 }
 
-pub fn answer(task: Task, rank: Int, question: Question) -> Text {
-  match question {
-    :name => "{letter(task.name)} has rank {rank}."
+fn answer(fact: Fact, task: Task) -> Text {
+  match fact.question {
+    :name => "{letter(task.name)} has rank {fact.rank}."
     :period => "{letter(task.name)}'s period is {task.period}."
     :cost => "{letter(task.name)}'s cost is {task.cost}."
   }
-}
-
-pub fn end_of_hints(last_rank: Int, skipped_rank: Int?) -> Text {
-  rank = skipped_rank else return "That was the last hint. Type your answer!"
-  "That was the last hint about rank {last_rank}. Type hint {rank} for those that you skipped."
 }
 
 // Notes
