@@ -116,6 +116,11 @@ fn Game.judge_guess(edit self, line: Str) -> Text {
 
   board = @puzzle.board
   tasks = guess.parse(line, board.ranges)
+  prove every top: List<Task> {
+    if guess.spells(typed_words(line), top) { top == tasks }
+  }
+
+  prove if is_dead_end(line, @puzzle) { @puzzle.is_dead_end(tasks) }
   prove if @puzzle.is_dead_end(tasks) { @puzzle.level.max_dead_ends > 0 } by {
     puzzle.level_allows_dead_end(@puzzle, tasks)
   }

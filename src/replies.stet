@@ -78,6 +78,8 @@ pub fn solved(board: Board, solution: [Task]) -> Text {
 
 // The warning goes by the level alone, or it would tell the players whether their ranks are right.
 pub fn fits_so_far(board: Board, top: [Task], level: Level) -> Text {
+  claim if level.max_dead_ends > 0 { result.ends_with(dead_end_warning) }
+
   advice = "No visible tick contradicts that so far. Now try to add rank {top.size + 1}."
   reply = "{view.comparison(board, top)}\n{advice}"
   if level.max_dead_ends > 0 { "{reply}\n{dead_end_warning}" } else { reply }
