@@ -5,7 +5,7 @@ import ./hint_walk { HintWalk }
 import ./mistakes
 import ./note
 import ./notebook { Notebook }
-import ./parsing { Problem, typed_words }
+import ./parsing { typed_words }
 import ./puzzle { Puzzle }
 import ./replies { dead_end_warning }
 import ./schedule { Task, Ticks }

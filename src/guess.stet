@@ -1,7 +1,7 @@
 // Reads and judges the players' guesses.
 import ./parsing { Problem, names, typed_words }
 import ./puzzle { Puzzle }
-import ./schedule { Length, Name, Task, Tick }
+import ./schedule { Task, Tick }
 import ./solver { Board, Ranges }
 
 // True if the words are the letter, period and cost of each task in turn, and nothing else.

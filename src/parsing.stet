@@ -14,8 +14,8 @@ pub type Problem =
   | repeated(Name)
   | out_of_range(Name, Field)
 
-// Case doesn't matter, and a comma counts as a space. This checks `normalize`, so it mustn't call
-// it.
+// Case doesn't matter, and a comma counts as a space. The claims check `normalize` against this, so
+// keep the two apart.
 pub spec fn typed_words(line: Str) -> [List<u8>] {
   line.upper_ascii().replace(",", " ").word_list()
 }

@@ -119,7 +119,7 @@ fn where_to_look(fact: Fact, hint: Hint) -> Text {
     :period | :cost => "{letter(hint.task.name)}'s {fact.question.name}"
   }
 
-  var text = "Study {view.tick_list(hint.evidence)}.\nThat's enough to tell {subject}"
+  var text = "Study {tick_list(hint.evidence)}.\nThat's enough to tell {subject}"
   text.add(if fact.rank > 1 { ", once the ranks above are in place." } else { "." })
   if hint.needs_lower_ranks {
     text.add("\nA wrong choice may only fail when you try the ranks below.")
