@@ -217,3 +217,55 @@ test "input needn't be UTF-8, or end with a newline" with scenarios {
       == CommandResult { exit_code: 0, stdout: "{sheet}{refusal}\n\nGoodbye.\n\n" }
   })
 }
+
+test "the example in README.md runs as it's shown" with scenarios {
+  check_sitting(
+    "7",
+    """
+      > hint
+      Study ticks 1, 6, 8 and 31.
+      That's enough to tell which task has rank 1.
+      > hint
+      B has rank 1.
+      > B 9 2
+      tick   0          10         20         30         40         50         60
+             0123456789 0123456789 0123456789 0123456789 0123456789 0123456789 0123
+      shown  .B....A.AB ....C..... .......... .C.A...... ....-..... .C....BA.. .C.B
+      yours  BB-------B B-------BB -------BB- ------BB-- -----BB--- ----BB---- ---B
+                                                                          ^
+      No: tick 56 shows B running, but your guess has nothing running.
+      > B 9 3
+      tick   0          10         20         30         40         50         60
+             0123456789 0123456789 0123456789 0123456789 0123456789 0123456789 0123
+      shown  .B....A.AB ....C..... .......... .C.A...... ....-..... .C....BA.. .C.B
+      yours  BBB------B BB------BB B------BBB ------BBB- -----BBB-- ----BBB--- ---B
+      No visible tick contradicts that so far. Now try to add rank 2.
+      > note C rank 2
+      Note 1: C's rank is 2.
+      > note C period 7
+      Note 2: C's period is 7.
+      > check
+      Note 2 is wrong. Study ticks 1, 8 and 31.
+      > erase 2
+      Erased note 2.
+      > reveal 20 24
+      Uncovered ticks 20, 21, 22, 23 and 24.
+      tick   0          10         20         30         40         50         60
+             0123456789 0123456789 0123456789 0123456789 0123456789 0123456789 0123
+      shown  .B....A.AB ....C..... BCCCA..... .C.A...... ....-..... .C....BA.. .C.B
+      > B 9 3, C 10 3, A 8 1
+      tick   0          10         20         30         40         50         60
+             0123456789 0123456789 0123456789 0123456789 0123456789 0123456789 0123
+      shown  .B....A.AB ....C..... BCCCA..... .C.A...... ....-..... .C....BA.. .C.B
+      rank 1 BBB      B BB      BB B      BBB       BBB       BBB       BBB       B
+      rank 2    CCC       CCC       CCC       CCC        CCC        CCC        CCC
+      rank 3       A A        A        A         A          A    A         A
+
+        B  has rank 1, period 9 and cost 3
+        C  has rank 2, period 10 and cost 3
+        A  has rank 3, period 8 and cost 1
+
+      Solved!
+      """,
+  )
+}
