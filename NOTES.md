@@ -41,7 +41,7 @@
 **Hints**
 - Skipping to the last rank names its task at once, with no ticks to study first.
 - After the last hint about rank N, `hint N` starts that rank's hints again.
-- While a note is false, `hint` doesn't move on, and it points the note out even after the last hint.
+- While a note is false, `hint` doesn't move on, and points the note out even after the last hint.
 - `hint` passes over a fact for which the table leaves one value, even if its ticks were just named.
 - The sheet doesn't say that the hidden tasks have different periods and drop no work. So no hint
   relies on that, and the solution is the only one even without it.

@@ -1,6 +1,6 @@
 #!/bin/sh
-# Times some of the slowest checks that a search found on hard. Each takes under a fifth of a second,
-# so the limit leaves room for a slow machine.
+# Times some of the slowest checks that a search found on hard. Each takes under a fifth of a
+# second, so the limit leaves room for a slow machine.
 set -e
 
 # Takes a puzzle's number, the ticks to uncover, the notes to take, and the reply to expect.
